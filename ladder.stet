@@ -1,0 +1,122 @@
+// Converts retention times into indices, by a run of n-alkanes.
+
+import ./units { Index, IndexUnits, Time }
+
+pub type Carbons = u16 where 1 <= it
+pub data Alkane { carbons: Carbons, time: Time }
+
+// The alkanes of one run, lightest first. It may skip some, as a ladder of the even ones does.
+pub type Ladder { pub readonly alkanes: List<Alkane> }
+  claim is_valid_run(@alkanes)
+
+pub type BadLadder =
+  | too_few_alkanes
+  | negative_time(Alkane)
+  | repeated(Carbons)
+  | out_of_order(lighter: Alkane, heavier: Alkane)
+
+pub BadLadder is Shown {
+  fn text(self) -> Text {
+    match self {
+      :too_few_alkanes => "a ladder needs at least two alkanes"
+      :negative_time(alkane) => "C{alkane.carbons} has a negative time"
+      :repeated(carbons) => "C{carbons} is in the ladder twice"
+      :out_of_order(lighter, heavier) => "C{heavier.carbons} has to elute after C{lighter.carbons}"
+    }
+  }
+}
+
+// A peak eluted before the ladder's first alkane or after its last.
+pub data OutsideLadder { time: Time, first: Alkane, last: Alkane }
+
+pub OutsideLadder is Shown {
+  fn text(self) -> Text {
+    "the peak at {@time.text().without_trailing_zeros()} is outside the ladder"
+      + " of C{@first.carbons} to C{@last.carbons}"
+  }
+}
+
+// Makes a ladder from a run's alkanes, which may be listed in any order.
+pub fn Ladder.new(run: [Alkane]) -> Ladder fails BadLadder {
+  claim if succeeds { is_permutation(result.alkanes, run) }
+  claim if is_valid_run(run.sorted_by(alkane => alkane.carbons)) { succeeds }
+
+  alkanes = run.sorted_by(alkane => alkane.carbons)
+  if alkanes.size < 2 { fail :too_few_alkanes }
+  if alkanes[0].time < 0 { fail :negative_time(alkanes[0]) }
+
+  for at in 1..alkanes.size {
+    lighter = alkanes[at - 1]
+    heavier = alkanes[at]
+    if lighter.carbons == heavier.carbons { fail :repeated(heavier.carbons) }
+    if lighter.time >= heavier.time { fail :out_of_order(lighter, heavier) }
+  }
+
+  Ladder { alkanes }
+}
+
+// Returns the index of the peak at `time`, by linear interpolation between the alkanes around it.
+pub fn Ladder.index_of(self, time: Time) -> Index fails OutsideLadder {
+  claim fails == (time < @alkanes[0].time or time > @alkanes[@alkanes.size - 1].time)
+
+  // The index is on the right side of every alkane's own. So a peak between Cn and Cn+1 gets from
+  // 100n to 100(n+1), and one that elutes with Cn gets exactly 100n.
+  claim if succeeds {
+    every alkane in @alkanes {
+      (if alkane.time <= time { result.units >= hundredths(alkane) })
+        and (if time <= alkane.time { result.units <= hundredths(alkane) })
+    }
+  }
+
+  claim if succeeds {
+    every at in 1..@alkanes.size {
+      if @alkanes[at - 1].time < time <= @alkanes[at].time {
+        is_on_line(@alkanes[at - 1], @alkanes[at], time, result)
+      }
+    }
+  }
+
+  if time >= @alkanes[0].time {
+    for at in 1..@alkanes.size {
+      if time <= @alkanes[at].time { return interpolate(@alkanes[at - 1], @alkanes[at], time) }
+    }
+  }
+
+  fail OutsideLadder { time, first: @alkanes[0], last: @alkanes[@alkanes.size - 1] }
+}
+
+fn interpolate(before: Alkane, after: Alkane, time: Time) -> Index {
+  require before.carbons < after.carbons
+  require 0 <= before.time <= time <= after.time and before.time < after.time
+  claim hundredths(before) <= result.units <= hundredths(after)
+  claim if time == before.time { result.units == hundredths(before) }
+  claim if time == after.time { result.units == hundredths(after) }
+  claim is_on_line(before, after, time, result)
+
+  start = IndexUnits(100 * Int(before.carbons))
+  rise = IndexUnits(100 * Int(after.carbons)) - start
+  elapsed = time - before.time
+  interval = after.time - before.time
+  start + (rise.mul_div(elapsed.units, interval.units, :half_even) else never)
+}
+
+// There are at least two alkanes, and each is heavier and later than all those before it.
+spec fn is_valid_run(alkanes: [Alkane]) -> Bool {
+  alkanes.size >= 2 and alkanes[0].time >= 0 and every later in 0..alkanes.size {
+    every earlier in 0..later {
+      alkanes[earlier].carbons < alkanes[later].carbons
+        and alkanes[earlier].time < alkanes[later].time
+    }
+  }
+}
+
+// An alkane's own index, in hundredths.
+spec fn hundredths(alkane: Alkane) -> Int { 10_000 * Int(alkane.carbons) }
+
+// Whether `index` is within half a hundredth of the straight line through two alkanes.
+spec fn is_on_line(before: Alkane, after: Alkane, time: Time, index: Index) -> Bool {
+  interval = after.time.units - before.time.units
+  exact = (hundredths(after) - hundredths(before)) * (time.units - before.time.units)
+  rounded = (index.units - hundredths(before)) * interval
+  -interval <= 2 * (rounded - exact) <= interval
+}
