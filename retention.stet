@@ -5,12 +5,13 @@ pub module
 must be proved
 must only panic explicitly
 
+import csv
 import ./ladder
+import ./ladder_csv
 import ./units
 
-pub type IndexUnits = units.IndexUnits
-
 pub type Time = units.Time
+pub type IndexUnits = units.IndexUnits
 pub type Index = units.Index
 pub type Width = units.Width
 
@@ -19,3 +20,8 @@ pub type Alkane = ladder.Alkane
 pub type Ladder = ladder.Ladder
 pub type BadLadder = ladder.BadLadder
 pub type OutsideLadder = ladder.OutsideLadder
+
+// Reads a ladder run from CSV with the columns "carbons" and "time". Other columns are ignored.
+pub fn parse_ladder(text: Str) -> Ladder fails csv.ParseError | csv.RecordError | BadLadder {
+  ladder_csv.parse(text)
+}
