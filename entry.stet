@@ -1,0 +1,87 @@
+// Merges a compound's repeat measurements on one phase.
+
+import ./units { Index, IndexUnits, Width }
+
+// The exact total is kept in place of the mean, so that rounding errors don't build up and the
+// order of the measurements doesn't matter.
+pub type Entry {
+  pub readonly count: Int,
+  pub readonly lowest: Index,
+  pub readonly highest: Index,
+  pub readonly total: IndexUnits,
+}
+  claim @count >= 1 and @lowest <= @highest
+  claim @count * @lowest.units <= @total.units <= @count * @highest.units
+
+// Why a measurement wasn't merged.
+// - `too_wide`: the entry would have had this spread, which is over the phase's tolerance.
+// - `overflow`: the entry's count or total wouldn't fit in 64 bits.
+pub type Rejection = too_wide(spread: Width, tolerance: Width) | overflow
+
+pub Rejection is Shown {
+  fn text(self) -> Text {
+    match self {
+      :too_wide(spread, tolerance) =>
+        "the spread would be {spread}, and the phase's tolerance is {tolerance}"
+      :overflow => "the entry's count or total would be too large to store"
+    }
+  }
+}
+
+// The mean of the accepted measurements, to the nearest hundredth.
+pub fn Entry.index(self) -> Index {
+  claim @lowest <= result <= @highest
+  claim -@count <= 2 * (result.units * @count - @total.units) <= @count
+
+  @total.div(@count, :half_even)
+}
+
+pub fn Entry.spread(self) -> Width {
+  claim result.units == @highest.units - @lowest.units
+
+  @highest - @lowest
+}
+
+// Returns the entry with one more measurement. `before` is none for a compound's first.
+pub fn merge(before: Entry?, measured: Index, tolerance: Width) -> Entry fails Rejection {
+  claim fails == must_reject(before, measured, tolerance)
+  claim if succeeds {
+    is_merged(before, measured, result) and result.spread() <= tolerance
+  }
+
+  entry = before
+    else return Entry { count: 1, lowest: measured, highest: measured, total: measured }
+
+  lowest = min(entry.lowest, measured)
+  highest = max(entry.highest, measured)
+  if highest - lowest > tolerance { fail :too_wide(highest - lowest, tolerance) }
+
+  count = entry.count.checked_add(1) else fail :overflow
+  total = entry.total.checked_add(measured) else fail :overflow
+  Entry { count, lowest, highest, total }
+}
+
+// Whether the measurement is too far from one that was accepted, or the entry has no room for it.
+pub spec fn must_reject(before: Entry?, measured: Index, tolerance: Width) -> Bool {
+  entry = before else return false
+  measured.units > entry.lowest.units + tolerance.units
+    or measured.units < entry.highest.units - tolerance.units
+    or entry.highest.units - entry.lowest.units > tolerance.units
+    or entry.count == Int.max_value()
+    or entry.total.units + measured.units > Int.max_value()
+}
+
+// Whether `after` stands for all the measurements in `before`, and `measured` too.
+pub spec fn is_merged(before: Entry?, measured: Index, after: Entry) -> Bool {
+  if before is some(entry) {
+    after.count == entry.count + 1
+      and after.total.units == entry.total.units + measured.units
+      and after.lowest == min(entry.lowest, measured)
+      and after.highest == max(entry.highest, measured)
+  } else {
+    after.count == 1
+      and after.total == measured
+      and after.lowest == measured
+      and after.highest == measured
+  }
+}

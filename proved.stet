@@ -1,0 +1,38 @@
+// Laws about several calls. This file is only here for its proofs, and can't be imported by users.
+
+import ./phase { Phase }
+import ./units { Index, Width }
+
+// Offers any series of measurements to a new entry, and returns the ones that were accepted. The
+// claims are about those measurements themselves, and not about the range that the entry records.
+pub fn measure_repeatedly(edit phase: Phase, compound: Str, offered: [Index]) -> List<Index> {
+  require not phase.entries.has(compound)
+  claim stands_for(phase, compound, result)
+  claim every a in result {
+    every b in result { a.units - b.units <= phase.tolerance.units }
+  }
+
+  claim if phase.entries.get(compound) is some(entry) {
+    (any low in result { low <= entry.index() }) and any high in result { entry.index() <= high }
+  }
+
+  var accepted = List<Index>()
+  for measured in offered {
+    invariant stands_for(phase, compound, accepted)
+
+    _ = phase.add(compound, measured) catch _ { continue }
+    accepted.push(measured)
+  }
+
+  accepted
+}
+
+// Whether the compound's entry has the count, total, lowest and highest of these measurements.
+spec fn stands_for(phase: Phase, compound: Str, accepted: [Index]) -> Bool {
+  entry = phase.entries.get(compound) else return accepted.size == 0
+  entry.count == accepted.size
+    and entry.total.units == accepted.sum(measured => measured.units)
+    and accepted.has(entry.lowest)
+    and accepted.has(entry.highest)
+    and every measured in accepted { entry.lowest <= measured <= entry.highest }
+}
