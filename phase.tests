@@ -45,3 +45,51 @@ test "a total that wouldn't fit is rejected" {
   expect phase.add("tar", largest) fails :overflow
   expect phase.entries["tar"].index() == largest
 }
+
+fn found_near(measured: Index, window: Width) -> List<Text> {
+  phase = phase_with([
+    ("p-cymene", 1024),
+    ("ocimene", 1036),
+    ("limonene", 1027),
+    ("limonene", 1033),
+    ("eucalyptol", 1032),
+    ("linalool", 1099),
+  ])
+
+  phase.search(measured, window).map(candidate => candidate.compound)
+}
+
+test "a search returns the nearby entries, closest first" {
+  expect found_near(1033, 5) == ["eucalyptol", "limonene", "ocimene"]
+  expect found_near(1025, 5) == ["p-cymene", "limonene"]
+  expect found_near(1060, 5) == []
+}
+
+test "both edges of the window are in it, and a tie goes by name" {
+  expect found_near(1030, 6) == ["limonene", "eucalyptol", "ocimene", "p-cymene"]
+  expect found_near(1030, 5.99) == ["limonene", "eucalyptol"]
+}
+
+test "the window is measured to an entry's index, and not to its range" {
+  expect found_near(1027, 0) == []
+  expect found_near(1030, 0) == ["limonene"]
+}
+
+test "the widest window doesn't overflow" {
+  largest = Index(IndexUnits.units(Int.max_value()))
+  expect found_near(each(0, largest), largest).size == 5
+}
+
+test "a candidate comes with its spread, range and count" {
+  expect phase_with([("limonene", 1027), ("limonene", 1033)]).search(1031.5, 5) == [
+    Candidate {
+      compound: "limonene",
+      distance: 1.5,
+      index: 1030,
+      spread: 6,
+      lowest: 1027,
+      highest: 1033,
+      count: 2,
+    },
+  ]
+}

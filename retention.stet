@@ -26,6 +26,7 @@ pub type OutsideLadder = ladder.OutsideLadder
 pub type Entry = entry.Entry
 pub type Rejection = entry.Rejection
 pub type Phase = phase.Phase
+pub type Candidate = phase.Candidate
 
 // Reads a ladder run from CSV with the columns "carbons" and "time". Other columns are ignored.
 pub fn parse_ladder(text: Str) -> Ladder fails csv.ParseError | csv.RecordError | BadLadder {
