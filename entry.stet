@@ -1,5 +1,6 @@
 // Merges a compound's repeat measurements on one phase.
 
+import json { Json }
 import ./units { Index, IndexUnits, Width }
 
 // The exact total is kept in place of the mean, so that rounding errors don't build up and the
@@ -12,6 +13,8 @@ pub type Entry {
 }
   claim @count >= 1 and @lowest <= @highest
   claim @count * @lowest.units <= @total.units <= @count * @highest.units
+
+pub Entry is Json
 
 // Why a measurement wasn't merged.
 // - `too_wide`: the entry would have had this spread, which is over the phase's tolerance.

@@ -1,5 +1,6 @@
 // The entries of one stationary phase.
 
+import json { Json }
 import ./entry { Entry, Rejection, is_merged, merge, must_reject }
 import ./units { Index, Width }
 
@@ -10,6 +11,8 @@ pub type Phase {
   pub readonly entries: Map<Text, Entry>,
 }
   claim every _, entry in @entries { entry.highest.units - entry.lowest.units <= @tolerance.units }
+
+pub Phase is Json { is_saved = true }
 
 // An entry that a search found. `distance` is how far its index is from the measured one.
 pub data Candidate {

@@ -6,10 +6,14 @@ must be proved
 must only panic explicitly
 
 import csv
+import grants
+import io
 import ./entry
 import ./ladder
 import ./ladder_csv
+import ./names
 import ./phase
+import ./phase_files
 import ./units
 
 pub type Time = units.Time
@@ -28,7 +32,63 @@ pub type Rejection = entry.Rejection
 pub type Phase = phase.Phase
 pub type Candidate = phase.Candidate
 
+pub type BlankName = names.BlankName
+pub type DamagedFile = phase_files.DamagedFile
+
+// The library has no phase with this name.
+pub data UnknownPhase { name: Text }
+
+pub UnknownPhase is Shown {
+  fn text(self) -> Text { "the library has no phase called {@name}" }
+}
+
+// The phase is already in the library, with this other tolerance.
+pub data ToleranceDiffers { name: Text, tolerance: Width }
+
+pub ToleranceDiffers is Shown {
+  fn text(self) -> Text { "{@name} already has a tolerance of {@tolerance}" }
+}
+
+// A library keeps nothing in memory. Each call reads the folder, and so sees others' work.
+pub unique type Library { folder: grants.Writable }
+
 // Reads a ladder run from CSV with the columns "carbons" and "time". Other columns are ignored.
 pub fn parse_ladder(text: Str) -> Ladder fails csv.ParseError | csv.RecordError | BadLadder {
   ladder_csv.parse(text)
+}
+
+// Opens the library in `folder`, and creates the folder if it's missing. The grant's size cap
+// applies to each file, and a call that would go over it fails with an io.Error of `:too_large`.
+pub fn Library.open(take folder: grants.Writable) -> Library fails io.Error uses files {
+  folder.make_folders(".")
+  Library { folder }
+}
+
+// Adds a stationary phase, on which no entry's spread may exceed `tolerance`. It does nothing if
+// the phase is already there with that tolerance, so a tool can call it each time that it starts.
+pub fn Library.add_phase(self, name: Str, tolerance: Width)
+    fails ToleranceDiffers | io.Error | BlankName | DamagedFile uses files {
+  // A phase's entries are never wiped out by adding it again.
+  claim before phase_files.save(_, _) { last phase_files.load returned none }
+
+  tidy_name = names.tidy(name)
+  if phase_files.load(@folder.readable, tidy_name) is some(existing) {
+    if existing.tolerance == tolerance { return }
+    fail ToleranceDiffers { name: existing.name, tolerance: existing.tolerance }
+  }
+
+  phase_files.save(@folder, Phase.new(tidy_name, tolerance))
+}
+
+// Returns the names of the library's phases, sorted.
+pub fn Library.phase_names(self) -> List<Text> fails io.Error | DamagedFile uses files.read {
+  phase_files.list(@folder.readable)
+}
+
+// Returns a phase as it is now, to list its entries or to search it many times with one read.
+pub fn Library.phase(self, name: Str) -> Phase fails UnknownPhase | io.Error | DamagedFile
+    uses files.read {
+  claim if succeeds { names.phase_key(result.name) == names.phase_key(name) }
+
+  phase_files.load(@folder.readable, name) else fail UnknownPhase { name }
 }

@@ -1,0 +1,54 @@
+// Keeps each phase in a JSON file of its own, in the granted folder.
+
+import grants
+import io
+import json
+import ./names
+import ./phase { Phase }
+
+// A phase's file can't be used. It's left as it is, for someone to mend or restore.
+pub data DamagedFile { file: Text, reason: Text }
+
+pub DamagedFile is Shown {
+  fn text(self) -> Text { "{@file} is damaged: {@reason}" }
+}
+
+// Returns none if the folder has no such phase.
+pub fn load(folder: grants.Readable, name: Str) -> Phase? fails DamagedFile | io.Error {
+  claim if succeeds and result is some(phase) {
+    names.phase_key(phase.name) == names.phase_key(name)
+  }
+
+  file = names.file_of(name)
+  contents = folder.read(file) catch io.Error { reason: :missing, .. } { return none }
+  phase = decode(file, contents)
+  if names.phase_key(phase.name) != names.phase_key(name) { fail misplaced(file, phase) }
+  phase
+}
+
+// Returns the names of all the phases, sorted.
+pub fn list(folder: grants.Readable) -> List<Text> fails DamagedFile | io.Error {
+  var found = List<Text>()
+  for file in folder.list_names(".") {
+    if not names.is_phase_file(file) { continue }
+    phase = decode(file, folder.read(file))
+    if names.file_of(phase.name) != file { fail misplaced(file, phase) }
+    found.push(phase.name)
+  }
+
+  found.sorted()
+}
+
+// Replaces the whole file at once, so that a reader or a crash never sees half of a change.
+pub fn save(folder: grants.Writable, phase: Phase) fails io.Error {
+  folder.save(names.file_of(phase.name), "{json.pretty(json.encode(phase))}\n")
+}
+
+// Decoding tests the claims on Phase and Entry, so an edit by hand can't break them.
+fn decode(file: Str, contents: [u8]) -> Phase fails DamagedFile {
+  json.decode_saved<Phase>(contents) catch e { fail DamagedFile { file, reason: "{e}" } }
+}
+
+fn misplaced(file: Str, phase: Phase) -> DamagedFile {
+  DamagedFile { file, reason: "it holds another phase, {phase.name}" }
+}

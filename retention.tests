@@ -1,0 +1,73 @@
+import grants { fake_folder }
+import system { FakeDisk }
+
+with Fs, Disk, FileInfo, FileControl = FakeDisk.new()
+
+// Opens a library that has the phases DB-5 and DB-WAX.
+fn new_library() -> Library {
+  library = Library.open(fake_folder())
+  library.add_phase("DB-5", 10)
+  library.add_phase("DB-WAX", 20)
+  library
+}
+
+test "a phase is still there when the library is opened again" {
+  _ = new_library()
+  library = Library.open(fake_folder())
+  expect library.phase_names() == ["DB-5", "DB-WAX"]
+  expect library.phase(" db-wax").name == "DB-WAX" and library.phase("DB-WAX").tolerance == 20
+  expect library.phase("DB-1") fails UnknownPhase { name: "DB-1" }
+}
+
+test "a phase can be added again, but only with the same tolerance" {
+  library = new_library()
+  library.add_phase("db-5", 10)
+  expect library.add_phase("db-5", 15) fails ToleranceDiffers { name: "DB-5", tolerance: 10 }
+  expect library.phase("DB-5").tolerance == 10 and library.phase_names() == ["DB-5", "DB-WAX"]
+}
+
+test "a phase may have any name but a blank one" {
+  library = Library.open(fake_folder())
+  name = each("SE-30/OV-101", "../../etc/passwd", "/tmp/x", "..", "a\u{0}b", "ポリ".repeat(200))
+  library.add_phase(name, 5)
+  expect library.phase_names() == [name]
+  expect Fs.files.keys().all(file => not file.contains("/"))
+  expect library.add_phase(" ", 5) fails BlankName {}
+}
+
+const saved_phase = `
+  {"name": "DB-5", "tolerance": 10.00, "entries": {
+    "limonene": {"count": 2, "lowest": 1027.00, "highest": 1031.00, "total": 2058.00}}}
+  `
+
+fn write_db5(contents: Str) { Fs.write_file(names.file_of("DB-5"), contents) }
+
+test "a saved phase is read back" {
+  write_db5(saved_phase)
+  expect Library.open(fake_folder()).phase("DB-5").entries["limonene"].index() == 1029
+}
+
+test "a damaged file is reported, and isn't overwritten" {
+  damaged = each(
+    "",
+    saved_phase.first_bytes(60),
+    saved_phase.replace("DB-5", "DB-1"),
+    saved_phase.replace("10.00", "3.99"),
+    saved_phase.replace("2058.00", "2062.01"),
+    saved_phase.replace("1027.00", "-1"),
+    saved_phase.replace(`"count": 2`, `"count": 0`),
+    saved_phase.replace(`"count": 2`, `"count": 9223372036854775807`),
+    saved_phase.replace(`"count"`, `"note": "", "count"`),
+    saved_phase.replace(
+      "}}}",
+      `}, "limonene": {"count": 1, "lowest": 5, "highest": 5, "total": 5}}}`,
+    ),
+  )
+
+  write_db5(damaged)
+  library = Library.open(fake_folder())
+  expect library.phase("DB-5") fails DamagedFile { .. }
+  expect library.phase_names() fails DamagedFile { .. }
+  expect library.add_phase("DB-5", 10) fails DamagedFile { .. }
+  expect Fs.files[names.file_of("DB-5")] == damaged.bytes
+}
