@@ -36,12 +36,7 @@ internal fn Phase.add(edit self, compound: Str, measured: Index) -> Entry fails 
   claim fails == must_reject(old @entries.get(compound), measured, @tolerance)
   claim if fails { identical(self, old self) }
   claim if succeeds {
-    @entries.get(compound) == result and is_merged(old @entries.get(compound), measured, result)
-  }
-
-  claim @name == old @name and @tolerance == old @tolerance
-  claim every other: Text {
-    other == compound or @entries.get(other) == (old @entries).get(other)
+    @entries.get(compound) == result and has_merged(old self, compound, measured, self)
   }
 
   merged = merge(@entries.get(compound), measured, @tolerance)
@@ -87,6 +82,17 @@ fn Candidate.of(compound: Str, entry: Entry, measured: Index) -> Candidate {
     highest: entry.highest,
     count: entry.count,
   }
+}
+
+// Whether `now` is `was` with this measurement merged in, and with nothing else changed.
+pub spec fn has_merged(was: Phase, compound: Str, measured: Index, now: Phase) -> Bool {
+  now.name == was.name
+    and now.tolerance == was.tolerance
+    and now.entries.get(compound) is some(entry)
+    and is_merged(was.entries.get(compound), measured, entry)
+    and every other: Text {
+      other == compound or now.entries.get(other) == was.entries.get(other)
+    }
 }
 
 // Whether `found` has each entry in the window once, and nothing else, closest first.

@@ -92,3 +92,46 @@ pub fn Library.phase(self, name: Str) -> Phase fails UnknownPhase | io.Error | D
 
   phase_files.load(@folder.readable, name) else fail UnknownPhase { name }
 }
+
+// Merges a measurement into the compound's entry on that phase, and returns the entry once it's
+// safely on the disk. The index is checked against the entry that's in the folder now.
+pub fn Library.add(self, phase_name: Str, compound: Str, measured: Index) -> Entry
+    fails Rejection | UnknownPhase | BlankName | DamagedFile | io.Error uses files {
+  claim if fails Rejection(_) { phase_files.save never called }
+  claim if succeeds {
+    last phase_files.save(_, saved) returned _ and saved.entries.values().has(result)
+  }
+
+  claim before phase_files.save(_, now) {
+    last Library.phase(_, name) returned was
+      and name == phase_name
+      and last names.tidy(typed) returned key
+      and typed == compound
+      and phase.has_merged(was, key, measured, now)
+  }
+
+  tidy_name = names.tidy(compound)
+  var current = @phase(phase_name)
+  merged = current.add(tidy_name, measured)
+  phase_files.save(@folder, current)
+  merged
+}
+
+// Returns the entries on that phase whose index is at most `window` from `measured`, closest first.
+pub fn Library.search(self, phase_name: Str, measured: Index, window: Width) -> List<Candidate>
+    fails UnknownPhase | DamagedFile | io.Error uses files.read {
+  claim if succeeds {
+    last Library.phase returned loaded
+      and names.phase_key(loaded.name) == names.phase_key(phase_name)
+      and phase.is_search_result(loaded, measured, window, result)
+  }
+
+  @phase(phase_name).search(measured, window)
+}
+
+// Reads a ladder run from a CSV file in the folder, such as "runs/ladder.csv". See `parse_ladder`.
+pub fn Library.load_ladder(self, file: Str) -> Ladder
+    fails BadLadder | csv.ParseError | csv.RecordError | io.Error uses files.read {
+  // Only numbers are used, so it's no matter if an export's other columns aren't in UTF-8.
+  parse_ladder(@folder.readable.read(file).utf8_lossy())
+}

@@ -71,3 +71,58 @@ test "a damaged file is reported, and isn't overwritten" {
   expect library.add_phase("DB-5", 10) fails DamagedFile { .. }
   expect Fs.files[names.file_of("DB-5")] == damaged.bytes
 }
+
+test "a peak goes from a ladder run to a search" {
+  library = new_library()
+  Fs.write_file("runs/ladder.csv", "carbons,time\n10,6\n11,9\n")
+  ladder = library.load_ladder("runs/ladder.csv")
+  _ = library.add("DB-5", "limonene", ladder.index_of(6.87))
+  expect library.add("db-5", " limonene ", ladder.index_of(6.93)).count == 2
+
+  found = Library.open(fake_folder()).search("DB-5", 1032, 5)
+  expect found.map(each => (each.compound, each.index, each.spread)) == [("limonene", 1030, 2)]
+}
+
+test "an export's names needn't be in UTF-8" {
+  Fs.write_file("ladder.csv", concat(["name,carbons,time\nd", [0xe9], "cane,10,6\n,11,9\n"]))
+  expect new_library().load_ladder("ladder.csv").index_of(7.5) == 1050
+}
+
+test "a ladder isn't read from outside the folder" {
+  Fs.write_file("/tmp/ladder.csv", "carbons,time\n10,6\n11,9\n")
+  expect new_library().load_ladder(each("/tmp/ladder.csv", "../tmp/ladder.csv")) fails io.Error {
+    reason: :invalid,
+    ..,
+  }
+}
+
+test "a refused measurement changes no file" {
+  library = new_library()
+  _ = library.add("DB-5", "limonene", 1030)
+  before = copy Fs.files
+  expect library.add("DB-5", "limonene", 1040.01) fails Rejection.too_wide(10.01, 10)
+  expect library.add("DB-1", "limonene", 1030) fails UnknownPhase { name: "DB-1" }
+  expect library.add("DB-5", "", 1030) fails BlankName {}
+  expect Fs.files == before
+}
+
+test "an unknown phase isn't taken for an empty one" {
+  library = new_library()
+  expect library.search("DB-5", 1030, 100) == []
+  expect library.search("DB-1", 1030, 100) fails UnknownPhase { name: "DB-1" }
+}
+
+test "any compound's name is saved and found again" (name: Text) {
+  library = new_library()
+  compound = "({name})"
+  _ = library.add("DB-5", compound, 1030)
+  expect library.add("DB-5", library.search("DB-5", 1030, 0)[0].compound, 1032).count == 2
+}
+
+test "a phase that has reached the size cap can still be searched" {
+  library = Library.open(fake_folder().with_max_file_size(250))
+  library.add_phase("DB-5", 10)
+  _ = library.add("DB-5", "limonene", 1030)
+  expect library.add("DB-5", "linalool", 1099) fails io.Error { reason: :too_large, .. }
+  expect library.search("DB-5", 1030, 100).map(each => each.compound) == ["limonene"]
+}
