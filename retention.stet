@@ -11,6 +11,7 @@ import io
 import ./entry
 import ./ladder
 import ./ladder_csv
+import ./lock
 import ./names
 import ./phase
 import ./phase_files
@@ -50,7 +51,7 @@ pub ToleranceDiffers is Shown {
 }
 
 // A library keeps nothing in memory. Each call reads the folder, and so sees others' work.
-pub unique type Library { folder: grants.Writable }
+pub unique type Library { folder: grants.Writable, max_wait: Duration }
 
 // Reads a ladder run from CSV with the columns "carbons" and "time". Other columns are ignored.
 pub fn parse_ladder(text: Str) -> Ladder fails csv.ParseError | csv.RecordError | BadLadder {
@@ -59,25 +60,30 @@ pub fn parse_ladder(text: Str) -> Ladder fails csv.ParseError | csv.RecordError 
 
 // Opens the library in `folder`, and creates the folder if it's missing. The grant's size cap
 // applies to each file, and a call that would go over it fails with an io.Error of `:too_large`.
-pub fn Library.open(take folder: grants.Writable) -> Library fails io.Error uses files {
+//
+// A change waits up to `max_wait` for other writers, and then fails with an io.Error of `:busy`.
+pub fn Library.open(take folder: grants.Writable, max_wait: Duration = 30s) -> Library
+    fails io.Error uses files {
   folder.make_folders(".")
-  Library { folder }
+  Library { folder, max_wait }
 }
 
 // Adds a stationary phase, on which no entry's spread may exceed `tolerance`. It does nothing if
 // the phase is already there with that tolerance, so a tool can call it each time that it starts.
 pub fn Library.add_phase(self, name: Str, tolerance: Width)
-    fails ToleranceDiffers | io.Error | BlankName | DamagedFile uses files {
+    fails ToleranceDiffers | io.Error | BlankName | DamagedFile uses files, tasks {
   // A phase's entries are never wiped out by adding it again.
   claim before phase_files.save(_, _) { last phase_files.load returned none }
 
   tidy_name = names.tidy(name)
-  if phase_files.load(@folder.readable, tidy_name) is some(existing) {
-    if existing.tolerance == tolerance { return }
-    fail ToleranceDiffers { name: existing.name, tolerance: existing.tolerance }
-  }
+  lock.hold(@folder, @max_wait, () => {
+    if phase_files.load(@folder.readable, tidy_name) is some(existing) {
+      if existing.tolerance == tolerance { return }
+      fail ToleranceDiffers { name: existing.name, tolerance: existing.tolerance }
+    }
 
-  phase_files.save(@folder, Phase.new(tidy_name, tolerance))
+    phase_files.save(@folder, Phase.new(tidy_name, tolerance))
+  })
 }
 
 // Returns the names of the library's phases, sorted.
@@ -96,7 +102,7 @@ pub fn Library.phase(self, name: Str) -> Phase fails UnknownPhase | io.Error | D
 // Merges a measurement into the compound's entry on that phase, and returns the entry once it's
 // safely on the disk. The index is checked against the entry that's in the folder now.
 pub fn Library.add(self, phase_name: Str, compound: Str, measured: Index) -> Entry
-    fails Rejection | UnknownPhase | BlankName | DamagedFile | io.Error uses files {
+    fails Rejection | UnknownPhase | BlankName | DamagedFile | io.Error uses files, tasks {
   claim if fails Rejection(_) { phase_files.save never called }
   claim if succeeds {
     last phase_files.save(_, saved) returned _ and saved.entries.values().has(result)
@@ -111,10 +117,12 @@ pub fn Library.add(self, phase_name: Str, compound: Str, measured: Index) -> Ent
   }
 
   tidy_name = names.tidy(compound)
-  var current = @phase(phase_name)
-  merged = current.add(tidy_name, measured)
-  phase_files.save(@folder, current)
-  merged
+  lock.hold(@folder, @max_wait, () => {
+    var current = @phase(phase_name)
+    merged = current.add(tidy_name, measured)
+    phase_files.save(@folder, current)
+    merged
+  })
 }
 
 // Returns the entries on that phase whose index is at most `window` from `measured`, closest first.

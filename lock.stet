@@ -1,0 +1,42 @@
+// Makes writers take turns, so that one's save can't erase another's measurement. Readers need no
+// lock, since each save replaces a whole file at once.
+
+import grants
+import io
+import tasks
+
+// A phase's own file can't be locked, because each save puts a new file at its name.
+const lock_file = "library.lock"
+const retry_delay = 5ms
+
+// Calls `change` while holding the folder's lock, which ends with the call or with the process.
+// Fails with an io.Error of `:busy` if others hold it for all of `max_wait`.
+pub fn hold<T: Owned, E>(
+  folder: grants.Writable,
+  max_wait: Duration,
+  change: fn() -> T fails E | io.Error,
+) -> T fails E | io.Error {
+  folder.with_open(lock_file, durable: false, file => {
+    acquire(file, max_wait)
+    change()
+  })
+}
+
+fn acquire(file: grants.File, max_wait: Duration) fails io.Error {
+  for _ in 0..max_wait.ms() / retry_delay.ms() {
+    if try_lock(file) { return }
+    match tasks.sleep(retry_delay) {
+      :woke => {}
+      :timed_out => fail file.error(:busy)
+      :canceled => fail file.error(:canceled)
+      :malformed => fail file.error(:other)
+    }
+  }
+
+  file.lock(:exclusive)
+}
+
+fn try_lock(file: grants.File) -> Bool fails io.Error {
+  file.lock(:exclusive) catch io.Error { reason: :busy, .. } { return false }
+  true
+}

@@ -1,0 +1,106 @@
+// Several analysts use one folder, on a disk that may fail.
+
+import grants { fake_folder }
+import io
+import retention { Index, Library, Rejection, ToleranceDiffers, Width }
+import sim
+import system { FakeDisk }
+import tasks
+
+with Fs, Disk, FileInfo, FileControl = FakeDisk.new()
+
+fn open() -> Library { Library.open(fake_folder()) }
+
+// Returns false if the measurement was rejected.
+fn offer(compound: Str, measured: Index) -> Bool {
+  _ = open().add("DB-5", compound, measured) catch Rejection(_) { return false }
+  true
+}
+
+test "analysts who add at the same time lose nothing" {
+  open().add_phase("DB-5", 10)
+  offers: List<(Text, Index)> = [("limonene", 1028), ("linalool", 1099), ("limonene", 1032)]
+  accepted = simulate(only: [], () => tasks.map(offers, ((name, index)) => offer(name, index)))
+  expect accepted == [true, true, true]
+  expect open().search("DB-5", 1030, 100).map(one => (one.index, one.count))
+    == [(1030, 2), (1099, 1)]
+}
+
+test "of two measurements that only fit one at a time, just one is accepted" {
+  open().add_phase("DB-5", 10)
+  _ = offer("limonene", 1030)
+  (low, high) = simulate(only: [], () => {
+    tasks.all(() => offer("limonene", 1022), () => offer("limonene", 1038))
+  })
+
+  expect low != high
+  expect open().phase("DB-5").entries["limonene"].index() == if low { 1026 } else { 1034 }
+}
+
+test "of two tolerances for a new phase, just one is accepted" {
+  tolerances: List<Width> = [5, 10]
+  accepted = simulate(only: [], () => tasks.map(tolerances, tolerance => {
+    open().add_phase("DB-5", tolerance) catch ToleranceDiffers(_) { return false }
+    true
+  }))
+
+  expect accepted == tolerances.map(tolerance => tolerance == open().phase("DB-5").tolerance)
+}
+
+test "a writer gives up on a lock that's never released, and a reader doesn't need it" {
+  library = Library.open(fake_folder(), max_wait: each(0s, 1s))
+  library.add_phase("DB-5", 10)
+  fake_folder().with_open("library.lock", file => {
+    file.lock(:exclusive)
+    expect library.add("DB-5", "limonene", 1030) fails io.Error { reason: :busy, .. }
+    expect library.search("DB-5", 1030, 5) == []
+  })
+
+  expect library.add("DB-5", "limonene", 1030).count == 1
+}
+
+test "a writer stops waiting at its caller's deadline" {
+  library = Library.open(fake_folder(), max_wait: forever)
+  library.add_phase("DB-5", 10)
+  fake_folder().with_open("library.lock", file => {
+    file.lock(:exclusive)
+    expect tasks.limit_waits(1s, () => library.add("DB-5", "limonene", 1030)) fails io.Error {
+      reason: :busy,
+      ..,
+    }
+  })
+}
+
+// What the analysts saw, which outlives a crash.
+port Notebook {
+  note_try()
+  note_success()
+}
+
+shared type Tally { tries: Int = 0, successes: Int = 0 }
+
+Tally is Notebook {
+  fn note_try(edit self) { @tries += 1 }
+  fn note_success(edit self) { @successes += 1 }
+}
+
+test "an accepted measurement outlives crashes, disk faults and a power cut"
+    with Notebook = Tally {} {
+  open().add_phase("DB-5", 10)
+  _ = offer("limonene", 1030)
+
+  simulate(() => sim.with_crashes(() => tasks.each_index(3, _ => {
+    Notebook.note_try()
+    is_accepted = offer("limonene", 1032) catch io.Error(_) { return }
+    expect is_accepted
+    Notebook.note_success()
+  })))
+
+  Disk.restart(Sim.below(9))
+
+  // A call that failed or was cut off may have been saved, but only as a whole.
+  entry = open().phase("DB-5").entries["limonene"]
+  expect Notebook.successes <= entry.count - 1 <= Notebook.tries
+  expect entry.total.units == 103_000 + 103_200 * (entry.count - 1)
+  expect open().phase_names() == ["DB-5"]
+}
