@@ -36,6 +36,11 @@ pub type Candidate = phase.Candidate
 pub type BlankName = names.BlankName
 pub type DamagedFile = phase_files.DamagedFile
 
+pub data Measurement { compound: Text, index: Index }
+
+// What became of one measurement in a batch.
+pub type Outcome = merged(Entry) | rejected(Rejection)
+
 // The library has no phase with this name.
 pub data UnknownPhase { name: Text }
 
@@ -123,6 +128,28 @@ pub fn Library.add(self, phase_name: Str, compound: Str, measured: Index) -> Ent
     phase_files.save(@folder, current)
     merged
   })
+}
+
+// Adds measurements in order as `add` would, and returns an outcome for each. One that's rejected
+// doesn't stop the others. They're saved together, which is far quicker than one at a time.
+pub fn Library.add_all(self, phase_name: Str, measurements: [Measurement]) -> List<Outcome>
+    fails UnknownPhase | BlankName | DamagedFile | io.Error uses files, tasks {
+  claim if succeeds { result.size == measurements.size }
+
+  lock.hold(@folder, @max_wait, () => {
+    var current = @phase(phase_name), outcomes = List<Outcome>()
+    for measurement in measurements { outcomes.push(offer(edit current, measurement)) }
+    if outcomes.any(outcome => outcome is :merged(_)) { phase_files.save(@folder, current) }
+    outcomes
+  })
+}
+
+fn offer(edit current: Phase, measurement: Measurement) -> Outcome fails BlankName {
+  claim if fails or result is :rejected(_) { identical(current, old current) }
+
+  tidy_name = names.tidy(measurement.compound)
+  merged = current.add(tidy_name, measurement.index) catch reason { return :rejected(reason) }
+  :merged(merged)
 }
 
 // Returns the entries on that phase whose index is at most `window` from `measured`, closest first.

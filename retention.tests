@@ -126,3 +126,21 @@ test "a phase that has reached the size cap can still be searched" {
   expect library.add("DB-5", "linalool", 1099) fails io.Error { reason: :too_large, .. }
   expect library.search("DB-5", 1030, 100).map(each => each.compound) == ["limonene"]
 }
+
+fn batch_of(peaks: [(Str, Index)]) -> List<Measurement> {
+  peaks.map(((compound, index)) => Measurement { compound, index })
+}
+
+test "a batch goes on past a rejected measurement" {
+  library = new_library()
+  batch = batch_of([("limonene", 1030), ("limonene", 1050), ("limonene ", 1032)])
+  expect library.add_all("DB-5", batch) is [:merged(_), :rejected(:too_wide(20, 10)), :merged(_)]
+  expect library.search("DB-5", 1031, 0).map(each => each.count) == [2]
+}
+
+test "a batch that fails saves none of its measurements" {
+  library = new_library()
+  expect library.add_all("DB-5", batch_of([("limonene", 1030), ("", 1099)])) fails BlankName {}
+  expect library.phase("DB-5").entries.size == 0
+  expect library.add_all("DB-1", []) fails UnknownPhase { name: "DB-1" }
+}

@@ -1,7 +1,7 @@
 // Compares the library with a plain list of the accepted measurements, written from SPEC.md.
 
 import grants { fake_folder }
-import retention { Index, IndexUnits, Library, Rejection, Width }
+import retention { Index, IndexUnits, Library, Measurement, Rejection, Width }
 import system { FakeDisk }
 
 with Fs, Disk, FileInfo, FileControl = FakeDisk.new()
@@ -15,7 +15,8 @@ table Column | tolerance: Int {
 
 type Compound = camphor | limonene | linalool
 type Near = Int where 0 <= it <= 16
-type Step = add(Column, Compound, Near) | search(Column, Near, Near)
+type Batch = List<(Compound, Near)> where it.size <= 5
+type Step = add(Column, Compound, Near) | add_all(Column, Batch) | search(Column, Near, Near)
 type Steps = List<Step> where it.size <= 30
 
 data Accepted { column: Column, compound: Compound, value: Int }
@@ -78,6 +79,17 @@ test "the library agrees with a plain list of measurements" (steps: Steps) {
             compound.name,
             hundredths(value),
           ) fails Rejection.too_wide(_, _)
+        }
+      }
+      :add_all(column, batch) => {
+        outcomes = library.add_all(column.name, batch.map(((compound, value)) => {
+          Measurement { compound: compound.name, index: hundredths(value) }
+        }))
+
+        for at, (compound, value) in batch {
+          fits = spread_of(values_of(accepted, column, compound) + [value]) <= column.tolerance
+          expect (outcomes[at] is :merged(_)) == fits
+          if fits { accepted.push(Accepted { column, compound, value }) }
         }
       }
       :search(column, measured, window) => {

@@ -2,7 +2,7 @@
 
 import grants { fake_folder }
 import io
-import retention { Index, Library, Rejection, ToleranceDiffers, Width }
+import retention { Index, Library, Measurement, Rejection, ToleranceDiffers, Width }
 import sim
 import system { FakeDisk }
 import tasks
@@ -24,6 +24,16 @@ test "analysts who add at the same time lose nothing" {
   expect accepted == [true, true, true]
   expect open().search("DB-5", 1030, 100).map(one => (one.index, one.count))
     == [(1030, 2), (1099, 1)]
+}
+
+test "a batch and a single measurement at the same time lose nothing" {
+  open().add_phase("DB-5", 10)
+  batch = [Measurement { compound: "limonene", index: 1028 }]
+  _ = simulate(only: [], () => {
+    tasks.all(() => open().add_all("DB-5", batch), () => offer("limonene", 1032))
+  })
+
+  expect open().phase("DB-5").entries["limonene"].count == 2
 }
 
 test "of two measurements that only fit one at a time, just one is accepted" {
