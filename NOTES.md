@@ -13,3 +13,14 @@
 5. A search returns exactly the entries on the requested phase within the requested window, closest first.
 6. The library never reads or writes outside its granted folder.
 7. A measurement that was accepted is never lost, even if another analyst adds one at the same time or the power fails.
+
+## Other rules that a user would notice
+- A ladder needs at least two alkanes, of 1 to 65,535 carbons, in any order. It's refused if one is repeated, has a negative time, or doesn't elute after the lighter ones.
+- A peak at exactly the time of the ladder's first or last alkane is inside the ladder.
+- Indices, means and a CSV's times are rounded to their last place, with a tie going to the even digit.
+- A spread equal to the tolerance is accepted. Measurements are judged in the order that they come, so an entry's first is always accepted, and none can be withdrawn.
+- A phase has to be added before it's used. Adding to an unknown phase or searching one fails with `UnknownPhase`, so that a typo isn't taken for "no candidates".
+- Phase names ignore case, and keep the spelling that was added first. All names lose their outer spaces, are put in Unicode's NFC form, and can't be blank. A blank name fails a whole batch, and none of it is saved.
+- Candidates at the same distance are in the byte order of their names.
+- A phase file that's damaged, or has a field that this version doesn't know, is never overwritten. Calls on that phase, and `phase_names`, fail with `DamagedFile`. Other files in the folder are ignored.
+- A change that would take a file over the size cap fails with an `io.Error` of `:too_large`, and one that can't get the lock within `max_wait` with `:busy`. Neither changes anything.

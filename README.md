@@ -1,3 +1,76 @@
 # retention
 
-A Stet package that builds and searches a library of gas chromatography retention indices, inside a folder that its caller grants.
+A Stet package that builds and searches a library of gas chromatography retention indices, inside a folder that your program grants it. It converts retention times into indices by an alkane ladder, merges repeat measurements for each stationary phase, and rejects those that would spread an entry beyond the phase's tolerance.
+
+## Getting started
+From your project, add the package's folder:
+
+    stet add ../retention lab/retention
+
+Write `may use files, tasks`, indented, under its entry in your package.stet. It uses tasks only to wait for another writer. If your program has a `limits` block, add `may edit library` there, for the folder in this example.
+
+```stet
+import grants
+import lab/retention { Library, Rejection }
+
+fn main() {
+  library = Library.open(grants.writable("library").with_max_file_size(64 << 20))
+  library.add_phase("DB-5", tolerance: 10)
+
+  ladder = retention.parse_ladder("carbons,time\n10,6.00\n11,9.00\n")
+  for index in [ladder.index_of(6.87), ladder.index_of(6.93), ladder.index_of(7.50)] {
+    _ = library.add("DB-5", "limonene", index) catch Rejection(reason) {
+      Console.print("rejected {index}: {reason}")
+    }
+  }
+
+  for found in library.search("DB-5", 1032, window: 5) {
+    Console.print("{found.compound} at {found.index}, spread {found.spread}")
+  }
+}
+```
+
+It prints:
+
+    rejected 1050.00: the spread would be 21.00, and the phase's tolerance is 10.00
+    limonene at 1030.00, spread 2.00
+
+demo/main.stet is a longer example to start from.
+
+## Calls
+| Call | What it does |
+|-|-|
+| `Library.open(folder, max_wait: 30s)` | Opens a library, and creates its folder if that's missing. |
+| `library.add_phase(name, tolerance)` | Adds a phase. Adding it again does nothing, or fails with `ToleranceDiffers`. |
+| `library.load_ladder(file)`, `parse_ladder(text)` | Reads a ladder from CSV with the columns `carbons` and `time`. The file is in the granted folder. |
+| `Ladder.new(alkanes)` | Makes a ladder from a list of `Alkane { carbons, time }`. |
+| `ladder.index_of(time)` | Returns a peak's index, or fails with `OutsideLadder`. |
+| `library.add(phase, compound, index)` | Merges and saves a measurement, and returns its `Entry`, or fails with a `Rejection`. |
+| `library.add_all(phase, measurements)` | Adds many with one save, and returns `:merged(entry)` or `:rejected(reason)` for each. |
+| `library.search(phase, index, window)` | Returns the candidates at most `window` away on either side, closest first. Each has its `compound`, `distance`, `index`, `spread`, `lowest`, `highest` and `count`. |
+| `library.phase(name)` | Returns a snapshot of a phase, with its `tolerance`, `entries` and `search(index, window)`. |
+| `library.phase_names()` | Lists the phases. |
+
+An entry's index is the mean of its accepted measurements, and its spread is the highest minus the lowest.
+
+Numbers are exact decimals. An index has two places. A time has six, and may be in any unit so long as a ladder and its peaks agree. To convert your own numbers, use `Time.from_float(seconds, :half_even)` or `Time.read(text)`. An index can't be negative, so read one with `IndexUnits` in the same way, and then check it with `Index.of`. Each of these returns none for a bad value.
+
+## The folder
+Each phase is one JSON file, and no file may exceed the size cap on your grant. At about 125 bytes an entry, 64 MiB holds half a million. Each call reads the phase's whole file, which takes a few tenths of a second at that size. So use `add_all` for a whole run, and a snapshot for many searches.
+
+Several programs may share a folder, and writers take turns by locking library.lock. If they run as different users, grant it with `grants.writable(path, new_files: :default)`, and use a umask that lets them write each other's files.
+
+If a change fails with an `io.Error` from the disk, it may still have been saved. Look at the entry's count before you try again, or the measurement could count twice.
+
+## What's proved
+- A peak between the ladder's alkanes with n and n+1 carbons gets an index from 100n to 100(n+1). It's the linear interpolation, to the nearest hundredth.
+- A peak is refused exactly when it's before the ladder's first alkane or after its last.
+- An entry's count, range and mean are those of its accepted measurements. Its index lies between the lowest and the highest, and their spread never exceeds the phase's tolerance.
+- A measurement is rejected exactly when it would exceed that tolerance, or overflow the entry's 64-bit count or total. The phase is then unchanged, and `add` saves nothing. Otherwise `add` saves the phase that it read, with just that entry changed.
+- A search that succeeds returns each entry of the requested phase that's within the window, once, and no others, closest first and with its true spread.
+
+## What's only tested or checked at run time
+- Staying inside the folder is checked on every file operation by the grant, which is the package's only way to reach a file. It's tested with `..`, absolute paths and symbolic links.
+- Each phase file is checked against the rules for ranges and tolerance whenever it's read.
+- Reading CSV, deciding which names are the same, saving a phase and reading it back, the order of ties, and what `add_all` returns and saves are only tested. One test compares the whole library with a plain list of measurements.
+- That no accepted measurement is lost is only tested, with several writers at once, crashes, disk faults and a power cut.
