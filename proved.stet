@@ -18,6 +18,7 @@ pub fn measure_repeatedly(edit phase: Phase, compound: Str, offered: [Index]) ->
 
   var accepted = List<Index>()
   for measured in offered {
+    // A rejection changes neither the entry nor the list, and an acceptance adds to both.
     invariant stands_for(phase, compound, accepted)
 
     _ = phase.add(compound, measured) catch _ { continue }
