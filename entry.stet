@@ -48,6 +48,7 @@ pub fn Entry.spread(self) -> Width {
 // Returns the entry with one more measurement. `before` is none for a compound's first.
 pub fn merge(before: Entry?, measured: Index, tolerance: Width) -> Entry fails Rejection {
   claim fails == must_reject(before, measured, tolerance)
+  claim if fails Rejection(reason) { is_reason(before, measured, tolerance, reason) }
   claim if succeeds {
     is_merged(before, measured, result) and result.spread() <= tolerance
   }
@@ -72,6 +73,21 @@ pub spec fn must_reject(before: Entry?, measured: Index, tolerance: Width) -> Bo
     or entry.highest.units - entry.lowest.units > tolerance.units
     or entry.count == Int.max_value()
     or entry.total.units + measured.units > Int.max_value()
+}
+
+// Whether the measurement has to be rejected, and `reason` says why, with the true numbers.
+pub spec fn is_reason(
+  before: Entry?,
+  measured: Index,
+  tolerance: Width,
+  reason: Rejection,
+) -> Bool {
+  entry = before else return false
+  would_span = max(entry.highest, measured).units - min(entry.lowest, measured).units
+  must_reject(before, measured, tolerance) and match reason {
+    :too_wide(spread, limit) => spread.units == would_span and limit == tolerance and spread > limit
+    :overflow => would_span <= tolerance.units
+  }
 }
 
 // Whether `after` stands for all the measurements in `before`, and `measured` too.

@@ -18,10 +18,16 @@ pub BlankName is Shown {
 
 // Returns a name as it's stored. Case is kept, since n-butylaniline isn't N-butylaniline.
 pub fn tidy(name: Str) -> Text fails BlankName {
+  claim fails == is_blank(name)
+  claim if succeeds { result == as_stored(name) }
+
   trimmed = unicode.trim(name)
   if trimmed.is_empty() { fail BlankName {} }
   unicode.nfc(trimmed)
 }
+
+pub spec fn is_blank(name: Str) -> Bool { unicode.trim(name).size == 0 }
+pub spec fn as_stored(name: Str) -> Text { unicode.nfc(unicode.trim(name)) }
 
 // Two names with the same key are one phase, as "DB-5ms" and "db-5MS" are.
 pub fn phase_key(name: Str) -> Text { unicode.name_key(name) }

@@ -1,7 +1,7 @@
 // The entries of one stationary phase.
 
 import json { Json }
-import ./entry { Entry, Rejection, is_merged, merge, must_reject }
+import ./entry { Entry, Rejection, is_merged, is_reason, merge, must_reject }
 import ./units { Index, Width }
 
 // `entries` has each compound's entry, by the compound's name.
@@ -34,7 +34,10 @@ internal fn Phase.new(name: Str, tolerance: Width) -> Phase {
 // Merges a measurement into the compound's entry, and returns that.
 internal fn Phase.add(edit self, compound: Str, measured: Index) -> Entry fails Rejection {
   claim fails == must_reject(old @entries.get(compound), measured, @tolerance)
-  claim if fails { identical(self, old self) }
+  claim if fails Rejection(reason) {
+    identical(self, old self) and is_reason(@entries.get(compound), measured, @tolerance, reason)
+  }
+
   claim if succeeds {
     @entries.get(compound) == result and has_merged(old self, compound, measured, self)
   }

@@ -108,21 +108,36 @@ pub fn Library.phase(self, name: Str) -> Phase fails UnknownPhase | io.Error | D
 // safely on the disk. The index is checked against the entry that's in the folder now.
 pub fn Library.add(self, phase_name: Str, compound: Str, measured: Index) -> Entry
     fails Rejection | UnknownPhase | BlankName | DamagedFile | io.Error uses files, tasks {
-  claim if fails Rejection(_) { phase_files.save never called }
-  claim if succeeds {
-    last phase_files.save(_, saved) returned _ and saved.entries.values().has(result)
+  spec key = names.as_stored(compound)
+
+  // It's rejected exactly when the entry that was read can't take it, and then nothing is saved.
+  claim every Library.phase(_, _) returned was {
+    (fails Rejection(_)) == entry.must_reject(was.entries.get(key), measured, was.tolerance)
   }
 
+  claim if fails Rejection(reason) {
+    phase_files.save never called
+      and last Library.phase returned was
+      and entry.is_reason(was.entries.get(key), measured, was.tolerance, reason)
+  }
+
+  // Any other failure is for a blank name, or is passed on from the lock, the read or the save.
+  claim (fails BlankName) == names.is_blank(compound)
+  claim if fails and not names.is_blank(compound) { lock.hold failed _ }
+
+  claim if succeeds {
+    last phase_files.save(_, saved) returned _ and saved.entries.get(key) == result
+  }
+
+  claim before Library.phase(_, name) { name == phase_name }
   claim before phase_files.save(_, now) {
-    last Library.phase(_, name) returned was
-      and name == phase_name
-      and last names.tidy(typed) returned key
-      and typed == compound
-      and phase.has_merged(was, key, measured, now)
+    last Library.phase returned was and phase.has_merged(was, key, measured, now)
   }
 
   tidy_name = names.tidy(compound)
   lock.hold(@folder, @max_wait, () => {
+    claim succeeds or fails Rejection(_) or Library.phase failed _ or phase_files.save failed _
+
     var current = @phase(phase_name)
     merged = current.add(tidy_name, measured)
     phase_files.save(@folder, current)

@@ -106,6 +106,25 @@ test "a refused measurement changes no file" {
   expect Fs.files == before
 }
 
+test "an entry takes measurements until its count or total is full" {
+  library = Library.open(fake_folder())
+  write_db5(`
+    {"name": "DB-5", "tolerance": 10, "entries": {
+      "air": {"count": 9223372036854775806, "lowest": 0, "highest": 0, "total": 0},
+      "tar": {"count": 92233720368547, "lowest": 1000, "highest": 1000, "total": 92233720368547000}}}
+    `)
+
+  expect library.add("DB-5", "air", 1).count == Int.max_value()
+  expect library.add("DB-5", "air", 1) fails Rejection.overflow
+  expect library.add("DB-5", "tar", 1000) fails Rejection.overflow
+  expect library.add("DB-5", "tar", 1010.01) fails Rejection.too_wide(10.01, 10)
+}
+
+test "a standard that's measured in every run keeps being accepted" {
+  library = new_library()
+  for run in 1..=300 { expect library.add("DB-5", "limonene", 1030).count == run }
+}
+
 test "an unknown phase isn't taken for an empty one" {
   library = new_library()
   expect library.search("DB-5", 1030, 100) == []
