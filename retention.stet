@@ -149,18 +149,76 @@ pub fn Library.add(self, phase_name: Str, compound: Str, measured: Index) -> Ent
 // doesn't stop the others. They're saved together, which is far quicker than one at a time.
 pub fn Library.add_all(self, phase_name: Str, measurements: [Measurement]) -> List<Outcome>
     fails UnknownPhase | BlankName | DamagedFile | io.Error uses files, tasks {
-  claim if succeeds { result.size == measurements.size }
+  claim before Library.phase(_, name) { name == phase_name }
+  claim if succeeds {
+    last Library.phase returned was and are_outcomes(was, measurements, result)
+  }
+
+  // The whole batch is saved at once, unless all of it was rejected.
+  claim phase_files.save.calls.size <= 1
+  claim if succeeds {
+    if result.any(outcome => outcome is :merged(_)) {
+      last Library.phase returned was
+        and last phase_files.save(_, now) returned _
+        and has_merged_all(was, measurements, result, now)
+    } else {
+      phase_files.save never called
+    }
+  }
+
+  claim before phase_files.save(_, now) {
+    last Library.phase returned was
+      and last offer_all(_, _) returned outcomes
+      and are_outcomes(was, measurements, outcomes)
+      and has_merged_all(was, measurements, outcomes, now)
+  }
+
+  // It only fails for a blank name, or with a failure of the lock, the read or the save.
+  claim if has_blank_name(measurements) { fails and phase_files.save never called }
+  claim if fails { lock.hold failed _ }
 
   lock.hold(@folder, @max_wait, () => {
-    var current = @phase(phase_name), outcomes = List<Outcome>()
-    for measurement in measurements { outcomes.push(offer(edit current, measurement)) }
+    claim if fails {
+      has_blank_name(measurements) or Library.phase failed _ or phase_files.save failed _
+    }
+
+    var current = @phase(phase_name)
+    outcomes = offer_all(edit current, measurements)
     if outcomes.any(outcome => outcome is :merged(_)) { phase_files.save(@folder, current) }
     outcomes
   })
 }
 
+fn offer_all(edit current: Phase, batch: [Measurement]) -> List<Outcome> fails BlankName {
+  claim fails == has_blank_name(batch)
+  claim if succeeds {
+    are_outcomes(old current, batch, result) and has_merged_all(old current, batch, result, current)
+  }
+
+  var outcomes = List<Outcome>()
+  for at, measurement in batch {
+    invariant not has_blank_name(batch[..at])
+    invariant are_outcomes(old current, batch[..at], outcomes)
+    invariant has_merged_all(old current, batch[..at], outcomes, current)
+
+    outcomes.push(offer(edit current, measurement))
+  }
+
+  outcomes
+}
+
 fn offer(edit current: Phase, measurement: Measurement) -> Outcome fails BlankName {
+  spec key = names.as_stored(measurement.compound)
+  claim fails == names.is_blank(measurement.compound)
+  claim if succeeds {
+    is_outcome((old current).entries.get(key), measurement.index, current.tolerance, result)
+  }
+
   claim if fails or result is :rejected(_) { identical(current, old current) }
+  claim if succeeds and result is :merged(merged) {
+    current.entries.get(key) == merged
+      and phase.has_merged(old current, key, measurement.index, current)
+  }
 
   tidy_name = names.tidy(measurement.compound)
   merged = current.add(tidy_name, measurement.index) catch reason { return :rejected(reason) }
@@ -184,4 +242,48 @@ pub fn Library.load_ladder(self, file: Str) -> Ladder
     fails BadLadder | csv.ParseError | csv.RecordError | io.Error uses files.read {
   // Only numbers are used, so it's no matter if an export's other columns aren't in UTF-8.
   parse_ladder(@folder.readable.read(file).utf8_lossy())
+}
+
+spec fn has_blank_name(batch: [Measurement]) -> Bool {
+  any measurement in batch { names.is_blank(measurement.compound) }
+}
+
+// Whether `outcome` is what has to become of a measurement that meets the entry `before`.
+spec fn is_outcome(before: Entry?, measured: Index, tolerance: Width, outcome: Outcome) -> Bool {
+  match outcome {
+    :merged(after) => not entry.must_reject(before, measured, tolerance)
+      and entry.is_merged(before, measured, after)
+    :rejected(reason) => entry.is_reason(before, measured, tolerance, reason)
+  }
+}
+
+// Whether each measurement has the right outcome for the entry that those before it left.
+spec fn are_outcomes(was: Phase, batch: [Measurement], outcomes: [Outcome]) -> Bool {
+  outcomes.size == batch.size and every at in 0..batch.size {
+    before = entry_after(was, batch[..at], outcomes[..at], names.as_stored(batch[at].compound))
+    is_outcome(before, batch[at].index, was.tolerance, outcomes[at])
+  }
+}
+
+// Whether `now` is `was` with the entries that the batch merged, and with nothing else changed.
+spec fn has_merged_all(was: Phase, batch: [Measurement], outcomes: [Outcome], now: Phase) -> Bool {
+  now.name == was.name and now.tolerance == was.tolerance and every compound: Text {
+    now.entries.get(compound) == entry_after(was, batch, outcomes, compound)
+  }
+}
+
+// The entry in the compound's last `:merged` outcome, or else the one that it had in `was`.
+spec fn entry_after(
+  was: Phase,
+  batch: [Measurement],
+  outcomes: [Outcome],
+  compound: Str,
+) -> Entry? {
+  if batch.size == 0 or outcomes.size != batch.size { return was.entries.get(compound) }
+  end = batch.size - 1
+  if outcomes[end] is :merged(merged) and names.as_stored(batch[end].compound) == compound {
+    return merged
+  }
+
+  entry_after(was, batch[..end], outcomes[..end], compound)
 }

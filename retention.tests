@@ -157,6 +157,32 @@ test "a batch goes on past a rejected measurement" {
   expect library.search("DB-5", 1031, 0).map(each => each.count) == [2]
 }
 
+test "a batch's outcome has the entry as that measurement left it" {
+  library = new_library()
+  _ = library.add("DB-5", "limonene", 1030)
+  outcomes = library.add_all("DB-5", batch_of([("limonene", 1034), ("limonene", 1026)]))
+  expect outcomes is [:merged(first), :merged(second)]
+    and (first.count, first.lowest, first.highest) == (2, 1030, 1034)
+    and (second.count, second.lowest, second.highest) == (3, 1026, 1034)
+    and second == library.phase("DB-5").entries["limonene"]
+}
+
+test "a batch and a single measurement agree on which names are one compound" {
+  library = new_library()
+  peaks: List<(Str, Index)> = [
+    ("n-butylaniline", 1300),
+    ("N-butylaniline", 1301),
+    ("\u{a0}N-butylaniline ", 1303),
+    ("cafe\u{301}stol", 2500),
+    ("caféstol", 2502),
+  ]
+
+  for (compound, measured) in peaks { _ = library.add("DB-5", compound, measured) }
+  _ = library.add_all("DB-WAX", batch_of(peaks))
+  expect library.search(each("DB-5", "DB-WAX"), 1300, 2000).map(one => (one.compound, one.count))
+    == [("n-butylaniline", 1), ("N-butylaniline", 2), ("caféstol", 2)]
+}
+
 test "a batch that fails saves none of its measurements" {
   library = new_library()
   expect library.add_all("DB-5", batch_of([("limonene", 1030), ("", 1099)])) fails BlankName {}
