@@ -1,7 +1,7 @@
 // Compares the library with a plain list of the accepted measurements, written from SPEC.md.
 
 import grants { fake_folder }
-import retention { Index, IndexUnits, Library, Measurement, Rejection, Width }
+import retention { Index, IndexUnits, Library, Measurement, Outcome, Rejection }
 import system { FakeDisk }
 
 with Fs, Disk, FileInfo, FileControl = FakeDisk.new()
@@ -13,18 +13,30 @@ table Column | tolerance: Int {
   nonpolar   | 4
 }
 
-type Compound = camphor | limonene | linalool
+// Ways to type three compounds' names. Two of them differ only in case, and the third comes between
+// those in byte order.
+table Compound | typed: Str               | stored: Str {
+  on_ring      | "n-butylaniline"         | "n-butylaniline"
+  on_nitrogen  | "N-butylaniline"         | "N-butylaniline"
+  composed     | "caféstol"               | "caféstol"
+  decomposed   | " cafe\u{301}stol\u{a0}" | "caféstol"
+}
+
 type Near = Int where 0 <= it <= 16
 type Batch = List<(Compound, Near)> where it.size <= 5
 type Step = add(Column, Compound, Near) | add_all(Column, Batch) | search(Column, Near, Near)
 type Steps = List<Step> where it.size <= 30
 
-data Accepted { column: Column, compound: Compound, value: Int }
+data Accepted { column: Column, compound: Text, value: Int }
 
-// A candidate's distance, compound, index, spread and count.
-type Row = (Int, Text, Int, Int, Int)
+// An entry's index, lowest, highest and count.
+type Summary = (Int, Int, Int, Int)
+type Answer = merged(Summary) | too_wide(spread: Int, tolerance: Int) | overflow
 
-fn values_of(accepted: [Accepted], column: Column, compound: Compound) -> List<Int> {
+// A candidate's distance, compound, spread and entry.
+type Row = (Int, Text, Int, Summary)
+
+fn values_of(accepted: [Accepted], column: Column, compound: Str) -> List<Int> {
   accepted.filter(one => one.column == column and one.compound == compound).map(one => one.value)
 }
 
@@ -41,14 +53,26 @@ fn mean_of(values: [Int]) -> Int {
     else panic("the list isn't empty")
 }
 
+fn summary_of(values: [Int]) -> Summary {
+  sorted = values.sorted()
+  (mean_of(values), sorted[0], sorted[sorted.size - 1], values.size)
+}
+
+fn model_add(edit accepted: List<Accepted>, column: Column, compound: Str, value: Int) -> Answer {
+  values = values_of(accepted, column, compound) + [value]
+  if spread_of(values) > column.tolerance { return :too_wide(spread_of(values), column.tolerance) }
+  accepted.push(Accepted { column, compound, value })
+  :merged(summary_of(values))
+}
+
 fn model_search(accepted: [Accepted], column: Column, measured: Int, window: Int) -> List<Row> {
   var rows = List<Row>()
-  for compound in Compound.all {
+  for compound in Set.of(accepted.map(one => one.compound)) {
     values = values_of(accepted, column, compound)
     if values.is_empty() { continue }
     distance = (mean_of(values) - measured).abs()
     if distance <= window {
-      rows.push((distance, compound.name, mean_of(values), spread_of(values), values.size))
+      rows.push((distance, compound, spread_of(values), summary_of(values)))
     }
   }
 
@@ -57,9 +81,28 @@ fn model_search(accepted: [Accepted], column: Column, measured: Int, window: Int
 
 fn hundredths(value: Int) -> Index { Index(IndexUnits.units(value)) }
 
+fn answer_of(outcome: Outcome) -> Answer {
+  match outcome {
+    :merged(entry) =>
+      :merged((entry.index().units, entry.lowest.units, entry.highest.units, entry.count))
+    :rejected(:too_wide(spread, tolerance)) => :too_wide(spread.units, tolerance.units)
+    :rejected(:overflow) => :overflow
+  }
+}
+
+fn real_add(library: Library, column: Column, compound: Str, value: Int) -> Answer {
+  entry = library.add(column.name, compound, hundredths(value)) catch Rejection(reason) {
+    return answer_of(:rejected(reason))
+  }
+
+  answer_of(:merged(entry))
+}
+
 fn real_search(library: Library, column: Column, measured: Int, window: Int) -> List<Row> {
-  library.search(column.name, hundredths(measured), hundredths(window))
-    .map(one => (one.distance.units, one.compound, one.index.units, one.spread.units, one.count))
+  library.search(column.name, hundredths(measured), hundredths(window)).map(one => {
+    summary = (one.index.units, one.lowest.units, one.highest.units, one.count)
+    (one.distance.units, one.compound, one.spread.units, summary)
+  })
 }
 
 test "the library agrees with a plain list of measurements" (steps: Steps) {
@@ -70,26 +113,16 @@ test "the library agrees with a plain list of measurements" (steps: Steps) {
   for step in steps {
     match step {
       :add(column, compound, value) => {
-        if spread_of(values_of(accepted, column, compound) + [value]) <= column.tolerance {
-          expect library.add(column.name, compound.name, hundredths(value)) succeeds
-          accepted.push(Accepted { column, compound, value })
-        } else {
-          expect library.add(
-            column.name,
-            compound.name,
-            hundredths(value),
-          ) fails Rejection.too_wide(_, _)
-        }
+        expect real_add(library, column, compound.typed, value)
+          == model_add(edit accepted, column, compound.stored, value)
       }
       :add_all(column, batch) => {
         outcomes = library.add_all(column.name, batch.map(((compound, value)) => {
-          Measurement { compound: compound.name, index: hundredths(value) }
+          Measurement { compound: compound.typed, index: hundredths(value) }
         }))
 
         for at, (compound, value) in batch {
-          fits = spread_of(values_of(accepted, column, compound) + [value]) <= column.tolerance
-          expect (outcomes[at] is :merged(_)) == fits
-          if fits { accepted.push(Accepted { column, compound, value }) }
+          expect answer_of(outcomes[at]) == model_add(edit accepted, column, compound.stored, value)
         }
       }
       :search(column, measured, window) => {
