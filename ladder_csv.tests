@@ -3,8 +3,34 @@ test "a spreadsheet's export is read, whatever other columns it has" {
   expect ladder.alkanes == [Alkane { carbons: 10, time: 6.5 }, Alkane { carbons: 11, time: 8.5 }]
 }
 
-test "a time with more than six places is rounded" {
-  expect parse("carbons,time\n10,6.66666666666\n11,8\n").alkanes[0].time == 6.666667
+fn time_of(cell: Str) -> Time { parse("carbons,time\n10,0\n11,{cell}\n").alkanes[1].time }
+
+// A time is rounded to six places, and a tie goes to the even digit.
+test time_of {
+  "6.66666666666" => 6.666667
+  "6.33333333333" => 6.333333
+  "6.0000005"     => 6
+  "6.0000015"     => 6.000002
+  "6.00000250"    => 6.000002
+  "6.00000149999" => 6.000001
+  "6.00000250001" => 6.000003
+  "6.9999995"     => 7
+  "6.0000025e1"   => 60.000025
+  "25e-7"         => 0.000002
+  "0.00000051"    => 0.000001
+  "+.5"           => 0.5
+  `" 6.5 "`       => 6.5
+}
+
+test "each row becomes an alkane, with its time to the last place" (gaps: List<u32>) {
+  var run = List<Alkane>(), time: Time = 0, rows = ""
+  for gap in gaps.first_items(50) + List.filled(60, u32(999_999)) {
+    run.push(Alkane { carbons: Carbons(run.size + 1), time })
+    rows = "{run.size},{time}\n{rows}"
+    time += Time.units(Int(gap) + 1)
+  }
+
+  expect parse("carbons,time\n{rows}").alkanes == run
 }
 
 test "a bad cell is refused, with its line and column" {
@@ -26,4 +52,6 @@ test "a file that isn't a ladder run is refused" {
   expect parse("carbons,area\n10,6\n11,8\n") fails csv.RecordError { column: "time", .. }
   expect parse("carbons,time\n") fails BadLadder.too_few_alkanes
   expect parse("carbons,time\n10,8\n11,6\n") fails BadLadder.out_of_order(_, _)
+  expect parse("carbons,time\n10,-6\n11,8\n") fails BadLadder.negative_time(_)
+  expect parse("carbons,time\n10,6\n10,6\n11,8\n") fails BadLadder.repeated(10)
 }
