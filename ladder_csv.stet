@@ -1,13 +1,20 @@
 // Reads a ladder run from CSV.
 
 import csv
+import decimal
 import ./ladder { Alkane, BadLadder, Carbons, Ladder }
 import ./units { Time }
 
 // An instrument's export may have more places than a Time does, as in 7.25333333333, so a time is
-// read as a float and rounded.
-type ExportedTime = F64
-  where Time.from_float(it, :half_even) is not none, "must be a retention time"
+// rounded as it's read.
+type ExportedTime { rounded: Time }
+
+ExportedTime is Shown, FromText {
+  misfit = "must be a retention time"
+
+  fn text(self) -> Text { @rounded.text() }
+  fn read(cell: Str) -> ExportedTime? { ExportedTime { rounded: try read_time(cell.trim()) } }
+}
 
 data Row is csv.Csv { carbons: Carbons, time: ExportedTime }
 
@@ -17,7 +24,22 @@ pub fn parse(text: Str) -> Ladder fails csv.ParseError | csv.RecordError | BadLa
   Ladder.new(rows.map(row => row.alkane()))
 }
 
-fn Row.alkane(self) -> Alkane {
-  time = Time.from_float(@time, :half_even) else panic("an ExportedTime fits in a Time")
-  Alkane { carbons: @carbons, time }
+fn Row.alkane(self) -> Alkane { Alkane { carbons: @carbons, time: @time.rounded } }
+
+// Rounds to a Time's last place, with a tie going to the even digit. It works on the digits, since
+// a float would round those after about the 15th first.
+fn read_time(text: Str) -> Time? {
+  written = try decimal.split(text)
+  (digits, exponent) = written.significant()
+  excess = max(0, -exponent - Time.places)
+  if excess > digits.size { return 0 }
+
+  kept = try "0{digits.first_bytes(digits.size - excess)}".to_int()
+  units = try decimal.from_digits(kept, exponent + excess, Time.places)
+
+  // The digits don't end in a zero, so "5" is the only tie.
+  dropped = digits.last_bytes(excess)
+  rounds_up = dropped > "5" or (dropped == "5" and units % 2 == 1)
+  rounded = try units.checked_add(if rounds_up { 1 } else { 0 })
+  Time.units(if written.is_negative { try rounded.checked_mul(-1) } else { rounded })
 }

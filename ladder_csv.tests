@@ -22,6 +22,28 @@ test time_of {
   `" 6.5 "`       => 6.5
 }
 
+test "a time with more digits than a float holds is still rounded as it's written" {
+  expect time_of("6.00000050000000000001") == 6.000001
+  expect time_of("6.00000149999999999999") == 6.000001
+  expect time_of("1234567890123.123456") == 1_234_567_890_123.123456
+  expect time_of("9223372036854.7758074") == Time.units(Int.max_value())
+  expect time_of("9223372036854.7758075") fails csv.RecordError { column: "time", .. }
+}
+
+test "any time is rounded to the nearest, or else the even one" (units: Size, extra: u8) {
+  below = Time.units(units + 1)
+  above = below + 0.000001
+  hundredths = Int(extra) % 100
+  is_nearer_above = hundredths > 50 or (hundredths == 50 and above.units % 2 == 0)
+  expect time_of("{below}{hundredths.zero_pad(2)}") == if is_nearer_above { above } else { below }
+  expect time_of("{below}5") == if below.units % 2 == 0 { below } else { above }
+}
+
+test "a time that's too small to show is zero" {
+  cell = each("0", "0.0000005", "-0.0000004", "0.00000009", "1e-400", "0e5000")
+  expect parse("carbons,time\n10,{cell}\n11,8\n").alkanes[0].time == 0
+}
+
 test "each row becomes an alkane, with its time to the last place" (gaps: List<u32>) {
   var run = List<Alkane>(), time: Time = 0, rows = ""
   for gap in gaps.first_items(50) + List.filled(60, u32(999_999)) {
