@@ -19,6 +19,26 @@ pub fn load(folder: grants.Readable, name: Str) -> Phase? fails DamagedFile | io
     names.phase_key(phase.name) == names.phase_key(name)
   }
 
+  // The phase is just what its file says, and a file that can't be read isn't taken for none.
+  claim before grants.Readable.read(_, file, _) { file == names.file_of(name) }
+  claim if succeeds {
+    if result is some(phase) {
+      last grants.Readable.read returned contents and holds(contents, phase)
+    } else {
+      grants.Readable.read failed io.Error { reason: :missing, .. }
+    }
+  }
+
+  // What `save` wrote for this phase is never refused, and reads back the same.
+  claim grants.Readable.read called
+  claim every grants.Readable.read(_, _, _) returned contents {
+    every saved: Phase {
+      if holds(contents, saved) and names.phase_key(saved.name) == names.phase_key(name) {
+        succeeds and result == saved
+      }
+    }
+  }
+
   file = names.file_of(name)
   contents = folder.read(file) catch io.Error { reason: :missing, .. } { return none }
   phase = decode(file, contents)
@@ -41,6 +61,12 @@ pub fn list(folder: grants.Readable) -> List<Text> fails DamagedFile | io.Error 
 
 // Replaces the whole file at once, so that a reader or a crash never sees half of a change.
 pub fn save(folder: grants.Writable, phase: Phase) fails io.Error {
+  claim before grants.Writable.save(_, file, contents) {
+    file == names.file_of(phase.name) and holds(contents, phase)
+  }
+
+  claim grants.Writable.save called and succeeds == (grants.Writable.save returned _)
+
   folder.save(names.file_of(phase.name), "{json.pretty(json.encode(phase))}\n")
 }
 
@@ -51,4 +77,9 @@ fn decode(file: Str, contents: [u8]) -> Phase fails DamagedFile {
 
 fn misplaced(file: Str, phase: Phase) -> DamagedFile {
   DamagedFile { file, reason: "it holds another phase, {phase.name}" }
+}
+
+// Whether a file's contents are this phase as JSON.
+spec fn holds(contents: [u8], phase: Phase) -> Bool {
+  is_utf8(json.unmarked(contents)) and json.means_as_saved(json.unmarked(contents), phase)
 }

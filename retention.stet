@@ -77,8 +77,21 @@ pub fn Library.open(take folder: grants.Writable, max_wait: Duration = 30s) -> L
 // the phase is already there with that tolerance, so a tool can call it each time that it starts.
 pub fn Library.add_phase(self, name: Str, tolerance: Width)
     fails ToleranceDiffers | io.Error | BlankName | DamagedFile uses files, tasks {
+  claim before phase_files.load(_, asked) { asked == names.as_stored(name) }
+
   // A phase's entries are never wiped out by adding it again.
-  claim before phase_files.save(_, _) { last phase_files.load returned none }
+  claim before phase_files.save(_, added) {
+    last phase_files.load returned none
+      and added.name == names.as_stored(name)
+      and added.tolerance == tolerance
+      and added.entries.size == 0
+  }
+
+  // It only succeeds if the phase is then in the folder, with this tolerance.
+  claim if succeeds {
+    phase_files.save returned _
+      or (last phase_files.load returned some(existing) and existing.tolerance == tolerance)
+  }
 
   tidy_name = names.tidy(name)
   lock.hold(@folder, @max_wait, () => {
@@ -100,6 +113,12 @@ pub fn Library.phase_names(self) -> List<Text> fails io.Error | DamagedFile uses
 pub fn Library.phase(self, name: Str) -> Phase fails UnknownPhase | io.Error | DamagedFile
     uses files.read {
   claim if succeeds { names.phase_key(result.name) == names.phase_key(name) }
+  claim before phase_files.load(_, asked) { asked == name }
+  claim if succeeds {
+    last phase_files.load returned some(loaded) and identical(result, loaded)
+  }
+
+  claim if fails { phase_files.load failed _ or phase_files.load returned none }
 
   phase_files.load(@folder.readable, name) else fail UnknownPhase { name }
 }
@@ -233,6 +252,8 @@ pub fn Library.search(self, phase_name: Str, measured: Index, window: Width) -> 
       and names.phase_key(loaded.name) == names.phase_key(phase_name)
       and phase.is_search_result(loaded, measured, window, result)
   }
+
+  claim if fails { Library.phase failed _ }
 
   @phase(phase_name).search(measured, window)
 }
