@@ -16,13 +16,23 @@ pub fn hold<T: Owned, E>(
   max_wait: Duration,
   change: fn() -> T fails E | io.Error,
 ) -> T fails E | io.Error {
+  claim never uses files except [grants.Writable.with_open, grants.File.lock, change]
+  claim before grants.File.lock(_, mode) { mode is :exclusive }
+
   folder.with_open(lock_file, durable: false, file => {
     acquire(file, max_wait)
     change()
   })
 }
 
+// Whether the function whose claim asks this is inside its `hold`, and has the lock.
+pub spec fn is_held() -> Bool {
+  acquire returned _ and hold never returned _ and hold never failed
+}
+
 fn acquire(file: grants.File, max_wait: Duration) fails io.Error {
+  claim if succeeds { grants.File.lock returned _ }
+
   for _ in 0..max_wait.ms() / retry_delay.ms() {
     if try_lock(file) { return }
     match tasks.sleep(retry_delay) {

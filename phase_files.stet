@@ -15,6 +15,7 @@ pub DamagedFile is Shown {
 
 // Returns none if the folder has no such phase.
 pub fn load(folder: grants.Readable, name: Str) -> Phase? fails DamagedFile | io.Error {
+  claim never uses files except [grants.Readable.read]
   claim if succeeds and result is some(phase) {
     names.phase_key(phase.name) == names.phase_key(name)
   }
@@ -61,6 +62,7 @@ pub fn list(folder: grants.Readable) -> List<Text> fails DamagedFile | io.Error 
 
 // Replaces the whole file at once, so that a reader or a crash never sees half of a change.
 pub fn save(folder: grants.Writable, phase: Phase) fails io.Error {
+  claim never uses files except [grants.Writable.save]
   claim before grants.Writable.save(_, file, contents) {
     file == names.file_of(phase.name) and holds(contents, phase)
   }

@@ -17,6 +17,9 @@ import ./phase
 import ./phase_files
 import ./units
 
+// A phase's file is only written by the calls whose claims say what they save.
+claim never uses phase_files.save except [Library.add_phase, Library.add, Library.add_all]
+
 pub type Time = units.Time
 pub type IndexUnits = units.IndexUnits
 pub type Index = units.Index
@@ -69,6 +72,8 @@ pub fn parse_ladder(text: Str) -> Ladder fails csv.ParseError | csv.RecordError 
 // A change waits up to `max_wait` for other writers, and then fails with an io.Error of `:busy`.
 pub fn Library.open(take folder: grants.Writable, max_wait: Duration = 30s) -> Library
     fails io.Error uses files {
+  claim never uses files except [grants.Writable.make_folders]
+
   folder.make_folders(".")
   Library { folder, max_wait }
 }
@@ -77,11 +82,13 @@ pub fn Library.open(take folder: grants.Writable, max_wait: Duration = 30s) -> L
 // the phase is already there with that tolerance, so a tool can call it each time that it starts.
 pub fn Library.add_phase(self, name: Str, tolerance: Width)
     fails ToleranceDiffers | io.Error | BlankName | DamagedFile uses files, tasks {
-  claim before phase_files.load(_, asked) { asked == names.as_stored(name) }
+  claim never uses files except [lock.hold, phase_files.load, phase_files.save]
+  claim before phase_files.load(_, asked) { asked == names.as_stored(name) and lock.is_held() }
 
   // A phase's entries are never wiped out by adding it again.
   claim before phase_files.save(_, added) {
-    last phase_files.load returned none
+    lock.is_held()
+      and last phase_files.load returned none
       and added.name == names.as_stored(name)
       and added.tolerance == tolerance
       and added.entries.size == 0
@@ -106,12 +113,15 @@ pub fn Library.add_phase(self, name: Str, tolerance: Width)
 
 // Returns the names of the library's phases, sorted.
 pub fn Library.phase_names(self) -> List<Text> fails io.Error | DamagedFile uses files.read {
+  claim never uses files except [grants.Readable.list_names, grants.Readable.read]
+
   phase_files.list(@folder.readable)
 }
 
 // Returns a phase as it is now, to list its entries or to search it many times with one read.
 pub fn Library.phase(self, name: Str) -> Phase fails UnknownPhase | io.Error | DamagedFile
     uses files.read {
+  claim never uses files except [phase_files.load]
   claim if succeeds { names.phase_key(result.name) == names.phase_key(name) }
   claim before phase_files.load(_, asked) { asked == name }
   claim if succeeds {
@@ -148,9 +158,10 @@ pub fn Library.add(self, phase_name: Str, compound: Str, measured: Index) -> Ent
     last phase_files.save(_, saved) returned _ and saved.entries.get(key) == result
   }
 
-  claim before Library.phase(_, name) { name == phase_name }
+  claim never uses files except [lock.hold, phase_files.load, phase_files.save]
+  claim before Library.phase(_, name) { name == phase_name and lock.is_held() }
   claim before phase_files.save(_, now) {
-    last Library.phase returned was and phase.has_merged(was, key, measured, now)
+    lock.is_held() and last Library.phase returned was and phase.has_merged(was, key, measured, now)
   }
 
   tidy_name = names.tidy(compound)
@@ -168,7 +179,8 @@ pub fn Library.add(self, phase_name: Str, compound: Str, measured: Index) -> Ent
 // doesn't stop the others. They're saved together, which is far quicker than one at a time.
 pub fn Library.add_all(self, phase_name: Str, measurements: [Measurement]) -> List<Outcome>
     fails UnknownPhase | BlankName | DamagedFile | io.Error uses files, tasks {
-  claim before Library.phase(_, name) { name == phase_name }
+  claim never uses files except [lock.hold, phase_files.load, phase_files.save]
+  claim before Library.phase(_, name) { name == phase_name and lock.is_held() }
   claim if succeeds {
     last Library.phase returned was and are_outcomes(was, measurements, result)
   }
@@ -186,7 +198,8 @@ pub fn Library.add_all(self, phase_name: Str, measurements: [Measurement]) -> Li
   }
 
   claim before phase_files.save(_, now) {
-    last Library.phase returned was
+    lock.is_held()
+      and last Library.phase returned was
       and last offer_all(_, _) returned outcomes
       and are_outcomes(was, measurements, outcomes)
       and has_merged_all(was, measurements, outcomes, now)
@@ -247,6 +260,7 @@ fn offer(edit current: Phase, measurement: Measurement) -> Outcome fails BlankNa
 // Returns the entries on that phase whose index is at most `window` from `measured`, closest first.
 pub fn Library.search(self, phase_name: Str, measured: Index, window: Width) -> List<Candidate>
     fails UnknownPhase | DamagedFile | io.Error uses files.read {
+  claim never uses files except [Library.phase]
   claim if succeeds {
     last Library.phase returned loaded
       and names.phase_key(loaded.name) == names.phase_key(phase_name)
@@ -261,6 +275,8 @@ pub fn Library.search(self, phase_name: Str, measured: Index, window: Width) -> 
 // Reads a ladder run from a CSV file in the folder, such as "runs/ladder.csv". See `parse_ladder`.
 pub fn Library.load_ladder(self, file: Str) -> Ladder
     fails BadLadder | csv.ParseError | csv.RecordError | io.Error uses files.read {
+  claim never uses files except [grants.Readable.read]
+
   // Only numbers are used, so it's no matter if an export's other columns aren't in UTF-8.
   parse_ladder(@folder.readable.read(file).utf8_lossy())
 }
