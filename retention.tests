@@ -19,11 +19,52 @@ test "a phase is still there when the library is opened again" {
   expect library.phase("DB-1") fails UnknownPhase { name: "DB-1" }
 }
 
+test "phases are listed by name, and other files are ignored" {
+  library = Library.open(fake_folder())
+  for name in ["db-1", " OV-101 ", "Se\u{301}phase", "DB-5"] { library.add_phase(name, 10) }
+  for file in ["ladder.csv", "phase-notes.json", "{names.file_of("DB-5")}.bak", "old/a.json"] {
+    Fs.write_file(file, "not a phase")
+  }
+
+  expect library.phase_names() == ["DB-5", "OV-101", "Séphase", "db-1"]
+}
+
+test "a phase is found by the name that it was added with" (name: Text) {
+  library = Library.open(fake_folder())
+  typed = each("{name}x", "x{name}")
+  library.add_phase(typed, 10)
+  _ = library.add(typed, "limonene", 1030)
+  expect library.phase_names().map(listed => library.search(listed, 1030, 0).size) == [1]
+}
+
+test "phases with similar names keep their own entries" {
+  library = Library.open(fake_folder())
+  long = "poly(dimethylsiloxane) with a share of phenyl groups of "
+  phases: List<Text> = ["DB-5", "DB5", "DB 5", "DB-5ms", "{long}5%", "{long}50%"]
+  for name in phases {
+    library.add_phase(name, 10)
+    _ = library.add(name, "on {name}", 1030)
+  }
+
+  for name in phases {
+    expect library.search(name, 1030, 0).map(one => one.compound) == ["on {name}"]
+  }
+}
+
 test "a phase can be added again, but only with the same tolerance" {
   library = new_library()
   library.add_phase("db-5", 10)
   expect library.add_phase("db-5", 15) fails ToleranceDiffers { name: "DB-5", tolerance: 10 }
   expect library.phase("DB-5").tolerance == 10 and library.phase_names() == ["DB-5", "DB-WAX"]
+}
+
+test "adding a phase again keeps its entries, whichever way its tolerance differs" {
+  library = new_library()
+  _ = library.add("DB-5", "limonene", 1030)
+  before = copy Fs.files
+  library.add_phase("db-5", 10)
+  expect library.add_phase("DB-5", each(9.99, 10.01)) fails ToleranceDiffers { tolerance: 10, .. }
+  expect Fs.files == before
 }
 
 test "a phase may have any name but a blank one" {
@@ -58,6 +99,8 @@ test "a damaged file is reported, and isn't overwritten" {
     saved_phase.replace(`"count": 2`, `"count": 0`),
     saved_phase.replace(`"count": 2`, `"count": 9223372036854775807`),
     saved_phase.replace(`"count"`, `"note": "", "count"`),
+    saved_phase.replace(`"name"`, `"note": "", "name"`),
+    saved_phase.replace("2058.00", "2053.99"),
     saved_phase.replace(
       "}}}",
       `}, "limonene": {"count": 1, "lowest": 5, "highest": 5, "total": 5}}}`,
@@ -69,7 +112,26 @@ test "a damaged file is reported, and isn't overwritten" {
   expect library.phase("DB-5") fails DamagedFile { .. }
   expect library.phase_names() fails DamagedFile { .. }
   expect library.add_phase("DB-5", 10) fails DamagedFile { .. }
+  expect library.add("DB-5", "linalool", 1099) fails DamagedFile { .. }
+  expect library.add_all("DB-5", batch_of([("linalool", 1099)])) fails DamagedFile { .. }
+  expect library.search("DB-5", 1030, 5) fails DamagedFile { .. }
   expect Fs.files[names.file_of("DB-5")] == damaged.bytes
+}
+
+test "a damaged file doesn't stop work on another phase" {
+  library = new_library()
+  write_db5("")
+  _ = library.add("DB-WAX", "limonene", 1200)
+  expect library.search("DB-WAX", 1200, 0).size == 1
+}
+
+test "a file that can't be read isn't taken for a missing one" {
+  write_db5(saved_phase)
+  library = Library.open(fake_folder().with_max_file_size(100))
+  expect library.add_phase("DB-5", 10) fails io.Error { reason: :too_large, .. }
+  expect library.search("DB-5", 1030, 5) fails io.Error { reason: :too_large, .. }
+  expect library.phase_names() fails io.Error { reason: :too_large, .. }
+  expect Fs.files[names.file_of("DB-5")] == saved_phase.bytes
 }
 
 test "a peak goes from a ladder run to a search" {
@@ -144,6 +206,16 @@ test "a phase that has reached the size cap can still be searched" {
   _ = library.add("DB-5", "limonene", 1030)
   expect library.add("DB-5", "linalool", 1099) fails io.Error { reason: :too_large, .. }
   expect library.search("DB-5", 1030, 100).map(each => each.compound) == ["limonene"]
+}
+
+test "a change that would go over the size cap changes no file" {
+  library = Library.open(fake_folder().with_max_file_size(250))
+  library.add_phase("DB-5", 10)
+  before = copy Fs.files
+  batch = batch_of([("limonene", 1030), ("linalool", 1099)])
+  expect library.add_all("DB-5", batch) fails io.Error { reason: :too_large, .. }
+  expect library.add_phase("x".repeat(250), 10) fails io.Error { reason: :too_large, .. }
+  expect Fs.files == before
 }
 
 fn batch_of(peaks: [(Str, Index)]) -> List<Measurement> {
