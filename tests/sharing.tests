@@ -11,6 +11,11 @@ with Fs, Disk, FileInfo, FileControl = FakeDisk.new()
 
 fn open() -> Library { Library.open(fake_folder()) }
 
+const both_terpenes: List<Measurement> = [
+  Measurement { compound: "limonene", index: 1032 },
+  Measurement { compound: "linalool", index: 1099 },
+]
+
 // Returns false if the measurement was rejected.
 fn offer(compound: Str, measured: Index) -> Bool {
   _ = open().add("DB-5", compound, measured) catch Rejection(_) { return false }
@@ -34,6 +39,26 @@ test "a batch and a single measurement at the same time lose nothing" {
   })
 
   expect open().phase("DB-5").entries["limonene"].count == 2
+}
+
+test "a search during a batch sees all of it or none" {
+  open().add_phase("DB-5", 10)
+  (_, found) = simulate(only: [], () => {
+    tasks.all(() => open().add_all("DB-5", both_terpenes), () => open().search("DB-5", 1030, 100))
+  })
+
+  expect found.size is 0 | 2
+}
+
+test "adding a phase again doesn't wipe out another analyst's first measurement" {
+  compounds: List<Text> = ["limonene", "linalool"]
+  accepted = simulate(only: [], () => tasks.map(compounds, compound => {
+    open().add_phase("DB-5", 10)
+    offer(compound, 1030)
+  }))
+
+  expect accepted == [true, true]
+  expect open().search("DB-5", 1030, 0).map(one => one.compound) == compounds
 }
 
 test "of two measurements that only fit one at a time, just one is accepted" {
@@ -67,6 +92,23 @@ test "a writer gives up on a lock that's never released, and a reader doesn't ne
   })
 
   expect library.add("DB-5", "limonene", 1030).count == 1
+}
+
+test "each kind of change waits for max_wait, and then changes nothing" {
+  open().add_phase("DB-5", 10)
+  max_wait = each(200ms, 30s)
+  library = if max_wait == 30s { open() } else { Library.open(fake_folder(), max_wait) }
+  before = copy Fs.files
+  fake_folder().with_open("library.lock", file => {
+    file.lock(each(:exclusive, :shared))
+    start = Clock.monotonic()
+    expect library.add("DB-5", "limonene", 1030) fails io.Error { reason: :busy, .. }
+    expect library.add_all("DB-5", both_terpenes) fails io.Error { reason: :busy, .. }
+    expect library.add_phase("DB-1", 10) fails io.Error { reason: :busy, .. }
+    expect Clock.monotonic() - start == max_wait * 3
+  })
+
+  expect Fs.files == before
 }
 
 test "a writer stops waiting at its caller's deadline" {
@@ -114,3 +156,43 @@ test "an accepted measurement outlives crashes, disk faults and a power cut"
   expect entry.total.units == 103_000 + 103_200 * (entry.count - 1)
   expect open().phase_names() == ["DB-5"]
 }
+
+test "an accepted batch outlives them too, and any other is saved whole or not at all"
+    with Notebook = Tally {} {
+  open().add_phase("DB-5", 10)
+  _ = open().add_all("DB-5", both_terpenes)
+
+  simulate(() => sim.with_crashes(() => {
+    Notebook.note_try()
+    outcomes = open().add_all("DB-5", both_terpenes) catch io.Error(_) { return }
+    expect outcomes is [:merged(_), :merged(_)]
+    Notebook.note_success()
+  }))
+
+  Disk.restart(Sim.below(9))
+
+  entries = open().phase("DB-5").entries
+  expect entries["limonene"].count == entries["linalool"].count
+  expect Notebook.successes <= entries["limonene"].count - 1 <= Notebook.tries
+}
+
+test "no fault makes a tool wipe out a phase as it starts" {
+  open().add_phase("DB-5", 10)
+  _ = offer("limonene", 1030)
+  simulate(() => sim.with_crashes(() => {
+    open().add_phase("DB-5", 10) catch io.Error(_) {}
+  }))
+
+  Disk.restart(Sim.below(9))
+  expect open().phase("DB-5").entries["limonene"].count == 1
+}
+
+test "a new library's folder outlives a power cut" {
+  library = Library.open(new_folder())
+  library.add_phase("DB-5", 10)
+  _ = library.add("DB-5", "limonene", 1030)
+  Disk.restart(each(0..9))
+  expect Library.open(new_folder()).phase("DB-5").entries["limonene"].count == 1
+}
+
+fn new_folder() -> grants.Writable { grants.writable("lab/library") }
