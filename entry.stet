@@ -35,6 +35,7 @@ pub Rejection is Shown {
 pub fn Entry.index(self) -> Index {
   claim @lowest <= result <= @highest
   claim -@count <= 2 * (result.units * @count - @total.units) <= @count
+  claim if 2 * (result.units * @count - @total.units).abs() == @count { result.units % 2 == 0 }
 
   @total.div(@count, :half_even)
 }

@@ -58,6 +58,9 @@ pub fn Ladder.new(run: [Alkane]) -> Ladder fails BadLadder {
 // Returns the index of the peak at `time`, by linear interpolation between the alkanes around it.
 pub fn Ladder.index_of(self, time: Time) -> Index fails OutsideLadder {
   claim fails == (time < @alkanes[0].time or time > @alkanes[@alkanes.size - 1].time)
+  claim if fails OutsideLadder { time: peak, first, last } {
+    peak == time and first == @alkanes[0] and last == @alkanes[@alkanes.size - 1]
+  }
 
   // The index is on the right side of every alkane's own. So a peak between Cn and Cn+1 gets from
   // 100n to 100(n+1), and one that elutes with Cn gets exactly 100n.
@@ -113,10 +116,12 @@ spec fn is_valid_run(alkanes: [Alkane]) -> Bool {
 // An alkane's own index, in hundredths.
 spec fn hundredths(alkane: Alkane) -> Int { 10_000 * Int(alkane.carbons) }
 
-// Whether `index` is within half a hundredth of the straight line through two alkanes.
+// Whether `index` is within half a hundredth of the straight line through two alkanes, and is
+// even if that's a tie.
 spec fn is_on_line(before: Alkane, after: Alkane, time: Time, index: Index) -> Bool {
   interval = after.time.units - before.time.units
   exact = (hundredths(after) - hundredths(before)) * (time.units - before.time.units)
   rounded = (index.units - hundredths(before)) * interval
   -interval <= 2 * (rounded - exact) <= interval
+    and if 2 * (rounded - exact).abs() == interval { index.units % 2 == 0 }
 }

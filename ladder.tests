@@ -47,9 +47,12 @@ test "the widest ladder doesn't overflow" {
 test "a run that can't be a ladder is refused" {
   expect ladder_of([]) fails :too_few_alkanes
   expect ladder_of([(10, 6)]) fails :too_few_alkanes
-  expect ladder_of([(10, -1), (11, 9)]) fails :negative_time(_)
+  expect ladder_of([(10, -1), (11, 9)]) fails :negative_time(Alkane { carbons: 10, .. })
   expect ladder_of([(10, 6), (11, 9), (10, 7)]) fails :repeated(10)
-  expect ladder_of([(10, 6), (11, each(5, 6))]) fails :out_of_order(_, _)
+  expect ladder_of([(9, 4), (10, 6), (11, each(5, 6))]) fails :out_of_order(
+    Alkane { carbons: 10, .. },
+    Alkane { carbons: 11, .. },
+  )
 }
 
 test "a later peak never gets a lower index" (gaps: List<u16>, a: u16, b: u16) {

@@ -110,8 +110,13 @@ pub spec fn is_search_result(
       if is_in_window(entry, measured, window) { times_listed(found, compound) == 1 }
     })
     and every later in 0..found.size {
-      every earlier in 0..later { found[earlier].distance <= found[later].distance }
+      every earlier in 0..later { is_in_order(found[earlier], found[later]) }
     }
+}
+
+spec fn is_in_order(earlier: Candidate, later: Candidate) -> Bool {
+  earlier.distance < later.distance
+    or (earlier.distance == later.distance and earlier.compound <= later.compound)
 }
 
 spec fn is_match(phase: Phase, measured: Index, window: Width, candidate: Candidate) -> Bool {
