@@ -100,8 +100,18 @@ pub fn Library.add_phase(self, name: Str, tolerance: Width)
       or (last phase_files.load returned some(existing) and existing.tolerance == tolerance)
   }
 
+  // It only fails for a blank name or another tolerance, or if the lock, the read or the save does.
+  claim (fails BlankName) == names.is_blank(name)
+  claim if fails and not names.is_blank(name) { lock.hold failed _ }
+
   tidy_name = names.tidy(name)
   lock.hold(@folder, @max_wait, () => {
+    claim if fails {
+      phase_files.load failed _
+        or phase_files.save failed _
+        or (last phase_files.load returned some(found) and found.tolerance != tolerance)
+    }
+
     if phase_files.load(@folder.readable, tidy_name) is some(existing) {
       if existing.tolerance == tolerance { return }
       fail ToleranceDiffers { name: existing.name, tolerance: existing.tolerance }

@@ -37,6 +37,14 @@ test "a phase is found by the name that it was added with" (name: Text) {
   expect library.phase_names().map(listed => library.search(listed, 1030, 0).size) == [1]
 }
 
+test "a phase's name ignores case beyond ASCII too, and how an accent was typed" {
+  library = Library.open(fake_folder())
+  library.add_phase("β-Dex modifié", 10)
+  typed = each("Β-DEX MODIFIÉ", "β-Dex modifie\u{301}", "\u{a0}β-dex modifié")
+  expect library.phase(typed).name == "β-Dex modifié"
+  expect library.add_phase(typed, 5) fails ToleranceDiffers { .. }
+}
+
 test "phases with similar names keep their own entries" {
   library = Library.open(fake_folder())
   long = "poly(dimethylsiloxane) with a share of phenyl groups of "
@@ -148,6 +156,16 @@ test "a peak goes from a ladder run to a search" {
 test "an export's names needn't be in UTF-8" {
   Fs.write_file("ladder.csv", concat(["name,carbons,time\nd", [0xe9], "cane,10,6\n,11,9\n"]))
   expect new_library().load_ladder("ladder.csv").index_of(7.5) == 1050
+}
+
+test "a long export is read to its end, unless it's over the size cap" {
+  var run = "carbons,time,notes\n"
+  for carbons in 5..=100 { run.add("{carbons},{carbons}.5,{"-".repeat(1000)}\n") }
+  Fs.write_file("ladder.csv", run)
+  expect new_library().load_ladder("ladder.csv").index_of(100.5) == 10_000
+
+  capped = Library.open(fake_folder().with_max_file_size(run.size - 1))
+  expect capped.load_ladder("ladder.csv") fails io.Error { reason: :too_large, .. }
 }
 
 test "a ladder isn't read from outside the folder" {
