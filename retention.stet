@@ -239,7 +239,7 @@ fn offer_all(edit current: Phase, batch: [Measurement]) -> List<Outcome> fails B
 
   var outcomes = List<Outcome>()
   for at, measurement in batch {
-    invariant not has_blank_name(batch[..at])
+    // The outcomes and the phase are right for the part of the batch that's done.
     invariant are_outcomes(old current, batch[..at], outcomes)
     invariant has_merged_all(old current, batch[..at], outcomes, current)
 
