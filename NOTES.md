@@ -17,7 +17,7 @@
 ## Other rules that a user would notice
 - A ladder needs at least two alkanes, of 1 to 65,535 carbons, in any order. It's refused if one is repeated, has a negative time, or doesn't elute after the lighter ones.
 - A peak at exactly the time of the ladder's first or last alkane is inside the ladder.
-- Indices, means and a CSV's times are rounded to their last place, with a tie going to the even digit.
+- Indices, means and a CSV's times are rounded to their last place, with a tie going to the even digit. A time is rounded from all the digits that its cell has.
 - A spread equal to the tolerance is accepted. Measurements are judged in the order that they come, so an entry's first is always accepted, and none can be withdrawn.
 - A phase has to be added before it's used. Adding to an unknown phase or searching one fails with `UnknownPhase`, so that a typo isn't taken for "no candidates".
 - Phase names ignore case, and keep the spelling that was added first. All names lose their outer spaces, are put in Unicode's NFC form, and can't be blank. A blank name fails a whole batch, and none of it is saved.

@@ -63,14 +63,21 @@ Several programs may share a folder, and writers take turns by locking library.l
 If a change fails with an `io.Error` from the disk, it may still have been saved. Look at the entry's count before you try again, or the measurement could count twice.
 
 ## What's proved
-- A peak between the ladder's alkanes with n and n+1 carbons gets an index from 100n to 100(n+1). It's the linear interpolation, to the nearest hundredth.
+- A peak between the ladder's alkanes with n and n+1 carbons gets an index from 100n to 100(n+1). It's the linear interpolation, to the nearest hundredth, and a tie goes to the even one.
 - A peak is refused exactly when it's before the ladder's first alkane or after its last.
-- An entry's count, range and mean are those of its accepted measurements. Its index lies between the lowest and the highest, and their spread never exceeds the phase's tolerance.
-- A measurement is rejected exactly when it would exceed that tolerance, or overflow the entry's 64-bit count or total. The phase is then unchanged, and `add` saves nothing. Otherwise `add` saves the phase that it read, with just that entry changed.
-- A search that succeeds returns each entry of the requested phase that's within the window, once, and no others, closest first and with its true spread.
+- An entry's count, range and mean are those of its accepted measurements, and the mean is rounded in the same way. Its index lies between the lowest and the highest, and their spread never exceeds the phase's tolerance.
+- Once `add` has read the phase, it rejects a measurement exactly when that would exceed the tolerance, or overflow the entry's 64-bit count or total. It then gives the true reason, and saves nothing. Otherwise it saves the phase that it read, with just that compound's entry changed, and returns that entry.
+- `add_all` judges each measurement by the same rule, against the entry that the earlier ones left, and each outcome has that reason or the new entry. One save holds all of those entries, and no other change.
+- Both keep a compound under its name with the outer spaces removed, in NFC form, and with its case as it was typed.
+- `add_phase` only saves if it found no file for that phase, and only succeeds if it saved or found the phase with that tolerance.
+- A search returns each entry of the requested phase that's within the window, once, and no others, with its true spread. They're closest first, and then in order of name.
+- `add`, `add_all`, `add_phase` and `search` refuse nothing else. Any other failure is for a blank name or a differing tolerance, or is passed on from locking, reading or saving, as an unknown phase is.
+- If a phase's file has the bytes that were saved, it reads back as the same phase. A file that can't be read is never taken for a missing one.
+
+Each of these is about one call, and the phase that it read. They stop at the grant's reads and saves, and rely on Stet's JSON and Unicode libraries.
 
 ## What's only tested or checked at run time
-- Staying inside the folder is checked on every file operation by the grant, which is the package's only way to reach a file. It's tested with `..`, absolute paths and symbolic links.
+- Staying inside the folder is checked on every file operation by the grant. The compiler checks that the library's calls reach files in no other way. It's tested with `..`, absolute paths and symbolic links.
 - Each phase file is checked against the rules for ranges and tolerance whenever it's read.
-- Reading CSV, deciding which names are the same, saving a phase and reading it back, the order of ties, and what `add_all` returns and saves are only tested. One test compares the whole library with a plain list of measurements.
-- That no accepted measurement is lost is only tested, with several writers at once, crashes, disk faults and a power cut.
+- That no accepted measurement is lost is only tested, for `add`, `add_all` and `add_phase`, with several writers at once, crashes, disk faults and a power cut. It's proved that each takes the lock before it reads and saves, but not that the lock keeps other writers out.
+- Reading CSV and rounding its times, the reason that a bad ladder is given, which names mean the same phase and which file that has, `phase_names`, the size cap and the wait for the lock are only tested. One test compares the whole library with a plain list of measurements.
