@@ -19,3 +19,30 @@ test "an analyst gets a turn during another's long import" {
     },
   )
 }
+
+type Millis = Int where 10 <= it <= 2000
+
+test "a waiting writer goes ahead of another's next change" (change: Millis, arrival: Millis) {
+  _ = tasks.all(
+    () => keep_changing(arrival / change + 5, each_takes: 1ms * change),
+    () => {
+      _ = tasks.sleep(1ms * arrival)
+
+      // This is long enough for the change that's under way, and too short for one more.
+      hold(fake_folder(), 1ms * change + retry_delay, () => {})
+    },
+  )
+}
+
+test "writers who never pause still alternate" (first: Millis, second: Millis) {
+  turns = tasks.map([first, second], change => {
+    List.filled_by(5, _ => hold(fake_folder(), forever, () => {
+      _ = tasks.sleep(1ms * change)
+      Clock.monotonic()
+    }))
+  })
+
+  for at in 1..5 {
+    expect turns[0][at - 1] < turns[1][at] and turns[1][at - 1] < turns[0][at]
+  }
+}
