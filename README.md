@@ -58,7 +58,7 @@ Numbers are exact decimals. An index has two places. A time has six, and may be 
 ## The folder
 Each phase is one JSON file, and no file may exceed the size cap on your grant. At about 125 bytes an entry, 64 MiB holds half a million. Each call reads the phase's whole file, which takes a few tenths of a second at that size. So use `add_all` for a whole run, and a snapshot for many searches.
 
-Several programs may share a folder, and writers take turns by locking library.lock. If they run as different users, grant it with `grants.writable(path, new_files: :default)`, and use a umask that lets them write each other's files.
+Several programs may share a folder, and writers take turns by locking library.lock and library.next. If they run as different users, grant it with `grants.writable(path, new_files: :default)`, and use a umask that lets them write each other's files.
 
 If a change fails with an `io.Error` from the disk, it may still have been saved. Look at the entry's count before you try again, or the measurement could count twice.
 

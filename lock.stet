@@ -7,6 +7,10 @@ import tasks
 
 // A phase's own file can't be locked, because each save puts a new file at its name.
 const lock_file = "library.lock"
+
+// The writer that's next holds this one while it waits. Otherwise a writer that goes straight from
+// one change to another would have the lock back before anyone who's waiting had tried it again.
+const next_file = "library.next"
 const retry_delay = 5ms
 
 // Calls `change` while holding the folder's lock, which ends with the call or with the process.
@@ -20,7 +24,11 @@ pub fn hold<T: Owned, E>(
   claim before grants.File.lock(_, mode) { mode is :exclusive }
 
   folder.with_open(lock_file, durable: false, file => {
-    acquire(file, max_wait)
+    folder.with_open(next_file, durable: false, next => {
+      // If the writer that's next is stuck, the lock still gets one try, since it may be free.
+      acquire(file, wait_for(next, max_wait) else 0s)
+    })
+
     change()
   })
 }
@@ -33,8 +41,13 @@ pub spec fn is_held() -> Bool {
 fn acquire(file: grants.File, max_wait: Duration) fails io.Error {
   claim if succeeds { grants.File.lock returned _ }
 
-  for _ in 0..max_wait.ms() / retry_delay.ms() {
-    if try_lock(file) { return }
+  if wait_for(file, max_wait) is none { file.lock(:exclusive) }
+}
+
+// Locks the file and returns what's left of `max_wait`, or returns none if that runs out first.
+fn wait_for(file: grants.File, max_wait: Duration) -> Duration? fails io.Error {
+  for retries in 0..max_wait.ms() / retry_delay.ms() {
+    if try_lock(file) { return max_wait - retry_delay * retries }
     match tasks.sleep(retry_delay) {
       :woke => {}
       :timed_out => fail file.error(:busy)
@@ -43,7 +56,7 @@ fn acquire(file: grants.File, max_wait: Duration) fails io.Error {
     }
   }
 
-  file.lock(:exclusive)
+  none
 }
 
 fn try_lock(file: grants.File) -> Bool fails io.Error {

@@ -1,4 +1,5 @@
 import grants { fake_folder }
+import sim
 import system { FakeDisk }
 
 with Fs, Disk, FileInfo, FileControl = FakeDisk.new()
@@ -45,4 +46,27 @@ test "writers who never pause still alternate" (first: Millis, second: Millis) {
   for at in 1..5 {
     expect turns[0][at - 1] < turns[1][at] and turns[1][at - 1] < turns[0][at]
   }
+}
+
+test "a writer that's stuck next in line delays the others, but doesn't stop them" {
+  fake_folder().with_open(next_file, next => {
+    next.lock(:exclusive)
+    max_wait = each(0s, 1s)
+    expect hold(fake_folder(), max_wait, () => "changed") == "changed"
+  })
+}
+
+test "the wait to be next counts toward max_wait" {
+  sim.set_max_delay(0ms)  // The fake disk's own delays would add to the times.
+  start = Clock.monotonic()
+  fake_folder().with_open(lock_file, file => {
+    file.lock(:exclusive)
+    waits: List<Duration> = [600ms, 1s, 800ms]
+    gave_up_after = tasks.map(waits, max_wait => {
+      expect hold(fake_folder(), max_wait, () => {}) fails io.Error { reason: :busy, .. }
+      Clock.monotonic() - start
+    })
+
+    expect gave_up_after == waits
+  })
 }

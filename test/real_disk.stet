@@ -17,6 +17,7 @@ fn links_lead_nowhere(top: Path) {
   other = Library.open(grants.writable(outside))
   other.add_phase("DB-5", 10)
   io.save("{outside}/ladder.csv", "carbons,time\n10,6\n11,9\n")
+  files_outside = io.list_names(outside)
 
   library = Library.open(grants.writable(inside))
   file_details.make_symlink("{outside}/ladder.csv", "{inside}/ladder.csv")
@@ -33,10 +34,14 @@ fn links_lead_nowhere(top: Path) {
   check(is_refused(() => library.add_phase("DB-1", 10)), "a linked lock isn't opened")
 
   io.remove("{inside}/library.lock")
+  file_details.make_symlink("{outside}/library.next", "{inside}/library.next")
+  check(is_refused(() => library.add_phase("DB-1", 10)), "nor is the lock for who's next")
+
+  io.remove("{inside}/library.next")
   check(is_refused(() => { _ = library.add("DB-5", "limonene", 1030) }), "a link isn't saved to")
   library.add_phase("../outside/DB-1", 10)
   check(other.phase("DB-5").entries.size == 0, "the other folder's phase is unchanged")
-  check(io.list_names(outside).size == 3, "the other folder has no new file")
+  check(io.list_names(outside) == files_outside, "the other folder has no new file")
 }
 
 fn is_refused<E>(call: fn() fails E | io.Error) -> Bool fails E | io.Error {
