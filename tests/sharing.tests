@@ -196,3 +196,14 @@ test "a new library's folder outlives a power cut" {
 }
 
 fn new_folder() -> grants.Writable { grants.writable("lab/library") }
+
+test "a saved measurement isn't reported as :busy because its lock's file didn't close" {
+  library = open()
+  library.add_phase("DB-5", 10)
+  entry = simulate(replay: "error(Disk.close, 4, failed(busy))", () => {
+    library.add("DB-5", "limonene", 1030)
+  })
+
+  expect last Disk.close returned :failed(:busy)
+  expect entry.count == 1 and library.phase("DB-5").entries["limonene"] == entry
+}
