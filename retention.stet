@@ -100,6 +100,9 @@ pub fn Library.add_phase(self, name: Str, tolerance: Width)
       or (last phase_files.load returned some(existing) and existing.tolerance == tolerance)
   }
 
+  // Once it has been saved, it's never reported as a failure.
+  claim if phase_files.save returned _ { succeeds }
+
   // It only fails for a blank name or another tolerance, or if the lock, the read or the save does.
   claim (fails BlankName) == names.is_blank(name)
   claim if fails and not names.is_blank(name) { lock.hold failed _ }
@@ -160,6 +163,9 @@ pub fn Library.add(self, phase_name: Str, compound: Str, measured: Index) -> Ent
       and entry.is_reason(was.entries.get(key), measured, was.tolerance, reason)
   }
 
+  // Once it has been saved, it's never reported as a failure.
+  claim if phase_files.save returned _ { succeeds }
+
   // Any other failure is for a blank name, or is passed on from the lock, the read or the save.
   claim (fails BlankName) == names.is_blank(compound)
   claim if fails and not names.is_blank(compound) { lock.hold failed _ }
@@ -214,6 +220,9 @@ pub fn Library.add_all(self, phase_name: Str, measurements: [Measurement]) -> Li
       and are_outcomes(was, measurements, outcomes)
       and has_merged_all(was, measurements, outcomes, now)
   }
+
+  // Once it has been saved, it's never reported as a failure.
+  claim if phase_files.save returned _ { succeeds }
 
   // It only fails for a blank name, or with a failure of the lock, the read or the save.
   claim if has_blank_name(measurements) { fails and phase_files.save never called }

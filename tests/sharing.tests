@@ -2,7 +2,7 @@
 
 import grants { fake_folder }
 import io
-import retention { Index, Library, Measurement, Rejection, ToleranceDiffers, Width }
+import retention { Index, Library, Measurement, Phase, Rejection, ToleranceDiffers, Width }
 import sim
 import system { FakeDisk }
 import tasks
@@ -206,4 +206,29 @@ test "a saved measurement isn't reported as :busy because its lock's file didn't
 
   expect last Disk.close returned :failed(:busy)
   expect entry.count == 1 and library.phase("DB-5").entries["limonene"] == entry
+}
+
+type Change = one | batch | new_phase
+
+fn Change.make(self, library: Library) {
+  match self {
+    :one => { _ = library.add("DB-5", "limonene", 1030) }
+    :batch => { _ = library.add_all("DB-5", both_terpenes) }
+    :new_phase => library.add_phase("DB-1", 10)
+  }
+}
+
+fn all_phases() -> List<Phase> { open().phase_names().map(name => open().phase(name)) }
+
+test "a change that fails has changed nothing, unless it's with :other" {
+  library = open()
+  library.add_phase("DB-5", 10)
+  before = all_phases()
+  change = each(Change.all)
+  may_be_saved = simulate(() => {
+    change.make(library) catch io.Error(e) { return e.reason is :other }
+    true
+  })
+
+  expect may_be_saved or all_phases() == before
 }
