@@ -23,5 +23,5 @@
 - Phase names ignore case, and keep the spelling that was added first. All names lose their outer spaces, are put in Unicode's NFC form, and can't be blank. A blank name fails a whole batch, and none of it is saved.
 - Candidates at the same distance are in the byte order of their names.
 - A phase file that's damaged, or has a field that this version doesn't know, is never overwritten. Calls on that phase, and `phase_names`, fail with `DamagedFile`. Other files in the folder are ignored.
-- A change that would take a file over the size cap fails with an `io.Error` of `:too_large`, and one that can't get the lock within `max_wait` with `:busy`. Neither changes anything.
+- A change that would take a file over the size cap fails with an `io.Error` of `:too_large`, and one that can't get the lock within `max_wait` with `:busy`. Neither changes anything, and nor does any other failure but an `io.Error` of `:other`.
 - When a change ends, the writer that's next in line goes ahead of that writer's following change. The others who are waiting are in no set order.

@@ -23,14 +23,20 @@ pub fn hold<T: Owned, E>(
   claim never uses files except [grants.Writable.with_open, grants.File.lock, change]
   claim before grants.File.lock(_, mode) { mode is :exclusive }
 
+  var finished: T? = none
   folder.with_open(lock_file, durable: false, file => {
     folder.with_open(next_file, durable: false, next => {
       // If the writer that's next is stuck, the lock still gets one try, since it may be free.
       acquire(file, wait_for(next, max_wait) else 0s)
     })
 
-    change()
-  })
+    finished = some(change())
+  }) catch e {
+    // If only the closing failed, the change was made, and the caller mustn't repeat it.
+    if finished is none { fail e }
+  }
+
+  finished else never
 }
 
 // Whether the function whose claim asks this is inside its `hold`, and has the lock.
