@@ -77,3 +77,8 @@ test "a file that isn't a ladder run is refused" {
   expect parse("carbons,time\n10,-6\n11,8\n") fails BadLadder.negative_time(_)
   expect parse("carbons,time\n10,6\n10,6\n11,8\n") fails BadLadder.repeated(10)
 }
+
+test "an export may have two other columns with the same heading" {
+  ladder = parse("carbons,time,unit,area,unit\n10,6,min,812,pA*s\n11,9,min,790,pA*s\n")
+  expect ladder.alkanes == [Alkane { carbons: 10, time: 6 }, Alkane { carbons: 11, time: 9 }]
+}

@@ -158,6 +158,17 @@ test "an export's names needn't be in UTF-8" {
   expect new_library().load_ladder("ladder.csv").index_of(7.5) == 1050
 }
 
+test "an export's other headings needn't be in UTF-8" {
+  // These are two Chinese headings in GBK, which look alike once they're read as UTF-8.
+  Fs.write_file("ladder.csv", concat([
+    [0xb7, 0xe5],
+    ",",
+    [0xb8, 0xdf],
+    ",carbons,time\n,,10,6\n,,11,9\n",
+  ]))
+  expect new_library().load_ladder("ladder.csv").index_of(7.5) == 1050
+}
+
 test "a long export is read to its end, unless it's over the size cap" {
   var run = "carbons,time,notes\n"
   for carbons in 5..=100 { run.add("{carbons},{carbons}.5,{"-".repeat(1000)}\n") }
