@@ -82,3 +82,48 @@ test "an export may have two other columns with the same heading" {
   ladder = parse("carbons,time,unit,area,unit\n10,6,min,812,pA*s\n11,9,min,790,pA*s\n")
   expect ladder.alkanes == [Alkane { carbons: 10, time: 6 }, Alkane { carbons: 11, time: 9 }]
 }
+
+// A few common headings are listed, so that repeats come up often.
+type Heading = unit | blank | space | any(Text)
+data OtherColumn { heading: Heading, cell: Text, place: u8 }
+
+fn Heading.written(self) -> Text {
+  match self {
+    :unit => "unit"
+    :blank => ""
+    :space => " "
+    :any(text) => "({text})"
+  }
+}
+
+test "other columns never change the ladder" (others: List<OtherColumn>) {
+  var rows: List<List<Text>> = [["carbons", "time"], ["10", "6"], ["11", "9"]]
+  for other in others.first_items(20) {
+    at = Int(other.place) % (rows[0].size + 1)
+    for line in 0..rows.size {
+      rows[line].insert(at, if line == 0 { other.heading.written() } else { other.cell })
+    }
+  }
+
+  var export_file = csv.Writer.for_programs(',')
+  for row in rows { export_file.write_row(row) }
+  expect parse(export_file.take_text()).alkanes
+    == [Alkane { carbons: 10, time: 6 }, Alkane { carbons: 11, time: 9 }]
+}
+
+test "another column may be of any length" {
+  expect parse("carbons,time,trace\n10,6,{"0 ".repeat(1 << 20)}\n11,9,\n").alkanes.size == 2
+}
+
+test "it isn't guessed which of two columns has the carbons or the times" {
+  again = each("carbons", "time", `"time"`)
+  expect parse("\ncarbons,time,{again}\n10,6,7\n11,9,10\n") fails csv.ParseError {
+    line: 2,
+    kind: :duplicate_column,
+  }
+}
+
+test "two headings for the carbons or the times are refused even if they differ in spaces" {
+  again = each(" carbons", "time\t")
+  expect parse("carbons,time,{again}\n10,6,7\n11,9,10\n") fails csv.RecordError { .. }
+}
