@@ -20,8 +20,25 @@ data Row is csv.Csv { carbons: Carbons, time: ExportedTime }
 
 // Reads a header with the columns "carbons" and "time", and then a row for each alkane.
 pub fn parse(text: Str) -> Ladder fails csv.ParseError | csv.RecordError | BadLadder {
-  rows = csv.decode<Row>(text, ',', csv.RecordOptions { trim_cells: true })
+  refuse_repeated_columns(text)
+  options = csv.Options {
+    header_rules: csv.HeaderRules { duplicate_names: :first },
+    max_row_bytes: text.size,
+  }
+
+  rows = csv.decode_with<Row>(text, options, records: csv.RecordOptions { trim_cells: true })
   Ladder.new(rows.map(row => row.alkane()))
+}
+
+// Other columns may share a heading, but with two for the times, either could be the wrong one.
+fn refuse_repeated_columns(text: Str) fails csv.ParseError {
+  var header = csv.reader(text, ',')
+  if not header.next() { return }
+  for name in csv.column_names<Row>() {
+    if header.row.count(heading => heading == name) > 1 {
+      fail csv.ParseError { line: header.line, kind: :duplicate_column }
+    }
+  }
 }
 
 fn Row.alkane(self) -> Alkane { Alkane { carbons: @carbons, time: @time.rounded } }
