@@ -232,3 +232,14 @@ test "a change that fails has changed nothing, unless it's with :other" {
 
   expect may_be_saved or all_phases() == before
 }
+
+test "a phase that was added at the second try outlives a power cut" {
+  library = open()
+  simulate(replay: "error(Disk.sync_yielding, 2, failed(other))", () => {
+    expect library.add_phase("DB-5", 10) fails io.Error { reason: :other, .. }
+  })
+
+  library.add_phase("DB-5", 10)
+  Disk.restart(each(0..9))
+  expect open().phase_names() == ["DB-5"]
+}
