@@ -243,3 +243,17 @@ test "a phase that was added at the second try outlives a power cut" {
   Disk.restart(each(0..9))
   expect open().phase_names() == ["DB-5"]
 }
+
+test "a change that succeeds outlives a power cut, whatever became of an earlier try" {
+  library = open()
+  library.add_phase("DB-5", 10)
+  change = each(Change.all)
+  simulate(() => sim.with_crashes(() => {
+    change.make(library) catch io.Error(_) {}
+  }))
+
+  change.make(library)
+  seen = all_phases()
+  Disk.restart(Sim.below(9))
+  expect all_phases() == seen
+}
