@@ -72,6 +72,15 @@ pub fn save(folder: grants.Writable, phase: Phase) fails io.Error {
   folder.save(names.file_of(phase.name), "{json.pretty(json.encode(phase))}\n")
 }
 
+// Makes sure that a phase's file outlives a power cut. A save that failed or was cut off at its
+// last step leaves a file that can be read, but whose name isn't yet safely on the disk.
+pub fn sync(folder: grants.Writable, name: Str) fails io.Error {
+  claim never uses files except [grants.Writable.sync_parent]
+  claim succeeds == (grants.Writable.sync_parent returned _)
+
+  folder.sync_parent(names.file_of(name))
+}
+
 // Decoding tests the claims on Phase and Entry, so an edit by hand can't break them.
 fn decode(file: Str, contents: [u8]) -> Phase fails DamagedFile {
   json.decode_saved<Phase>(contents) catch e { fail DamagedFile { file, reason: "{e}" } }

@@ -82,7 +82,7 @@ pub fn Library.open(take folder: grants.Writable, max_wait: Duration = 30s) -> L
 // the phase is already there with that tolerance, so a tool can call it each time that it starts.
 pub fn Library.add_phase(self, name: Str, tolerance: Width)
     fails ToleranceDiffers | io.Error | BlankName | DamagedFile uses files, tasks {
-  claim never uses files except [lock.hold, phase_files.load, phase_files.save]
+  claim never uses files except [lock.hold, phase_files.load, phase_files.save, phase_files.sync]
   claim before phase_files.load(_, asked) { asked == names.as_stored(name) and lock.is_held() }
 
   // A phase's entries are never wiped out by adding it again.
@@ -94,16 +94,18 @@ pub fn Library.add_phase(self, name: Str, tolerance: Width)
       and added.entries.size == 0
   }
 
-  // It only succeeds if the phase is then in the folder, with this tolerance.
+  // It only succeeds if the phase is then safely in the folder, with this tolerance.
   claim if succeeds {
     phase_files.save returned _
-      or (last phase_files.load returned some(existing) and existing.tolerance == tolerance)
+      or (last phase_files.load returned some(existing)
+        and existing.tolerance == tolerance
+        and phase_files.sync returned _)
   }
 
   // Once it has been saved, it's never reported as a failure.
   claim if phase_files.save returned _ { succeeds }
 
-  // It only fails for a blank name or another tolerance, or if the lock, the read or the save does.
+  // It only fails for a blank name or another tolerance, or if the lock or the disk does.
   claim (fails BlankName) == names.is_blank(name)
   claim if fails and not names.is_blank(name) { lock.hold failed _ }
 
@@ -112,15 +114,19 @@ pub fn Library.add_phase(self, name: Str, tolerance: Width)
     claim if fails {
       phase_files.load failed _
         or phase_files.save failed _
+        or phase_files.sync failed _
         or (last phase_files.load returned some(found) and found.tolerance != tolerance)
     }
 
     if phase_files.load(@folder.readable, tidy_name) is some(existing) {
-      if existing.tolerance == tolerance { return }
-      fail ToleranceDiffers { name: existing.name, tolerance: existing.tolerance }
-    }
+      if existing.tolerance != tolerance {
+        fail ToleranceDiffers { name: existing.name, tolerance: existing.tolerance }
+      }
 
-    phase_files.save(@folder, Phase.new(tidy_name, tolerance))
+      phase_files.sync(@folder, tidy_name)
+    } else {
+      phase_files.save(@folder, Phase.new(tidy_name, tolerance))
+    }
   })
 }
 
