@@ -1,9 +1,12 @@
 # Notes
 
 ## Open questions about the spec
-- **May a ladder skip alkanes?** Ladders of only the even alkanes are common, so they're accepted, and a peak is interpolated across the gap. A peak between C10 and C12 is then only promised an index from 1000 to 1200, since the run doesn't show which side of C11 it's on.
-- **Are "Limonene" and "limonene" one compound?** They're kept apart. Case carries meaning in chemistry (n-butylaniline isn't N-butylaniline), and a wrong merge can't be undone, while two entries show up side by side in a search.
+- **May a ladder skip alkanes?** Ladders of only the even alkanes are common, so they're accepted, and a peak is interpolated across the gap. A peak between C10 and C12 is then only promised an index from 1000 to 1200, since the run doesn't show which side of C11 it's on. But a row that's left out by mistake passes too. With C10 at 6, C11 at 9 and C12 at 13.2, a peak at 9.3 gets 1107.14, and without C11's row it gets 1091.67, below the 1100 that the spec promises. The alternative is to refuse a gap unless the caller asks for it.
+- **Are "Limonene" and "limonene" one compound?** They're kept apart. Case carries meaning in chemistry (n-butylaniline isn't N-butylaniline), and a wrong merge can't be undone, while two entries show up side by side in a search. But the tolerance doesn't apply between them, so one at 1030 and the other at 1090 are both accepted. The same goes for a name with an invisible character, such as a byte-order mark, and a name that's only a zero-width space doesn't count as blank.
 - **Is an entry in the window if only its range reaches it?** No. The window is measured to the entry's index.
+- **Should a measurement be withdrawable?** None can be. So if a compound's first is mistyped, as 93 for 939, every right one is rejected until someone edits the phase's file. The alternative is a call that removes an entry.
+- **Should a phase file have a checksum?** It has none, so it can be mended by hand. But a wrong total that's still within the range is believed: two measurements from 1025 to 1031 with a total of 2050 give an index of 1025. A checksum would catch that, and rule out edits by hand.
+- **Must rule 7 hold if someone deletes library.lock?** It doesn't if a writer has the lock then, since the next one locks a new file. README.md warns against it. Locking the folder itself would need more rights than `may use files` gives a package.
 
 ## Rules that must always hold
 1. A peak between the alkanes with n and n+1 carbons never gets an index below 100n or above 100(n+1).

@@ -58,9 +58,9 @@ Numbers are exact decimals. An index has two places. A time has six, and may be 
 ## The folder
 Each phase is one JSON file, and no file may exceed the size cap on your grant. At about 125 bytes an entry, 64 MiB holds half a million. Each call reads the phase's whole file, which takes a few tenths of a second at that size. So use `add_all` for a whole run, and a snapshot for many searches.
 
-Several programs may share a folder, and writers take turns by locking library.lock and library.next. If they run as different users, grant it with `grants.writable(path, new_files: :default)`, and use a umask that lets them write each other's files.
+Several programs may share a folder, and writers take turns by locking library.lock and library.next. Never delete library.lock while a program may be writing, or an accepted measurement can be lost. It can't go stale, since a lock ends with its process. If they run as different users, grant it with `grants.writable(path, new_files: :default)`, and use a umask that lets them write each other's files.
 
-If a change fails with an `io.Error` from the disk, it may still have been saved. Look at the entry's count before you try again, or the measurement could count twice.
+If a change fails with an `io.Error` of `:other`, as from a failing disk, it may still have been saved, and trying again could count a measurement twice. The entry's count will tell you, unless someone else is adding to it too. After any other failure, such as `:busy`, nothing has changed.
 
 ## What's proved
 - A peak between the ladder's alkanes with n and n+1 carbons gets an index from 100n to 100(n+1). It's the linear interpolation, to the nearest hundredth, and a tie goes to the even one.
@@ -70,6 +70,7 @@ If a change fails with an `io.Error` from the disk, it may still have been saved
 - `add_all` judges each measurement by the same rule, against the entry that the earlier ones left, and each outcome has that reason or the new entry. One save holds all of those entries, and no other change.
 - Both keep a compound under its name with the outer spaces removed, in NFC form, and with its case as it was typed.
 - `add_phase` only saves if it found no file for that phase, and only succeeds if it saved or found the phase with that tolerance.
+- Once its save has succeeded, a change is never reported as failed.
 - A search returns each entry of the requested phase that's within the window, once, and no others, with its true spread. They're closest first, and then in order of name.
 - `add`, `add_all`, `add_phase` and `search` refuse nothing else. Any other failure is for a blank name or a differing tolerance, or is passed on from locking, reading or saving, as an unknown phase is.
 - If a phase's file has the bytes that were saved, it reads back as the same phase. A file that can't be read is never taken for a missing one.
@@ -78,6 +79,7 @@ Each of these is about one call, and the phase that it read. They stop at the gr
 
 ## What's only tested or checked at run time
 - Staying inside the folder is checked on every file operation by the grant. The compiler checks that the library's calls reach files in no other way. It's tested with `..`, absolute paths and symbolic links.
-- Each phase file is checked against the rules for ranges and tolerance whenever it's read.
+- Each phase file is checked against the rules for ranges and tolerance whenever it's read. An edit or damage that keeps to those rules isn't noticed, and gives wrong answers.
 - That no accepted measurement is lost is only tested, for `add`, `add_all` and `add_phase`, with several writers at once, crashes, disk faults and a power cut. It's proved that each takes the lock before it reads and saves, but not that the lock keeps other writers out.
-- Reading CSV and rounding its times, the reason that a bad ladder is given, which names mean the same phase and which file that has, `phase_names`, the size cap and the wait for the lock are only tested. One test compares the whole library with a plain list of measurements.
+- That a new phase outlives a power cut, and that only `:other` can leave a failed change saved, are only tested, on a simulated disk.
+- Reading CSV and rounding its times, the reason that a bad ladder is given, which names mean the same phase and which file that has, `phase_names`, the size cap, and the length and order of waits for the lock are only tested. One test compares the whole library with a plain list of measurements.
