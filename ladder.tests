@@ -28,6 +28,11 @@ test "the alkanes may be listed in any order" {
   expect ladder_of([(11, 9), (9, 4), (10, 6)]).index_of(7.5) == 1050
 }
 
+test "a ladder with a row left out or a mistyped carbon number is refused" {
+  expect ladder_of([(10, 6), (12, 13.2)]) fails _
+  expect ladder_of([(10, 6), (11, 9), (21, 13.2)]) fails _
+}
+
 test "a peak is interpolated across an alkane that the ladder skips" {
   expect ladder_of([(10, 6), (12, 14)]).index_of(12) == 1150
 }

@@ -153,6 +153,13 @@ test "a peak goes from a ladder run to a search" {
   expect found.map(each => (each.compound, each.index, each.spread)) == [("limonene", 1030, 2)]
 }
 
+test "a ladder that lacks an alkane is refused as CSV text and as a file" {
+  run = "carbons,time\n10,6\n12,13.2\n"
+  Fs.write_file("ladder.csv", run)
+  expect parse_ladder(run) fails BadLadder(_)
+  expect new_library().load_ladder("ladder.csv") fails BadLadder(_)
+}
+
 test "an export's names needn't be in UTF-8" {
   Fs.write_file("ladder.csv", concat(["name,carbons,time\nd", [0xe9], "cane,10,6\n,11,9\n"]))
   expect new_library().load_ladder("ladder.csv").index_of(7.5) == 1050
