@@ -1,7 +1,24 @@
 // Laws about several calls. This file is only here for its proofs, and can't be imported by users.
 
+import ./ladder { Alkane, Ladder }
 import ./phase { Phase }
-import ./units { Index, Width }
+import ./units { Index, Time, Width }
+
+// Indexes a peak by any rows that an analyst could type. If it gets an index at all, then the rows
+// have it between the alkanes with n and n+1 carbons, and the index is from 100n to 100(n+1).
+pub fn index_by_rows(rows: [Alkane], time: Time) -> Index {
+  claim if succeeds {
+    any before in rows {
+      any after in rows {
+        Int(after.carbons) == Int(before.carbons) + 1
+          and before.time <= time <= after.time
+          and 10_000 * Int(before.carbons) <= result.units <= 10_000 * Int(after.carbons)
+      }
+    }
+  }
+
+  Ladder.new(rows).index_of(time)
+}
 
 // Offers any series of measurements to a new entry, and returns the ones that were accepted. The
 // claims are about those measurements themselves, and not about the range that the entry records.

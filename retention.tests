@@ -160,6 +160,41 @@ test "a ladder that lacks an alkane is refused as CSV text and as a file" {
   expect new_library().load_ladder("ladder.csv") fails BadLadder(_)
 }
 
+type Source = list | text | file
+
+fn Source.load(self, rows: [Alkane]) -> Ladder {
+  run = "carbons,time\n{rows.map(row => "{row.carbons},{row.time}\n").join("")}"
+  Fs.write_file("ladder.csv", run)
+  match self {
+    :list => Ladder.new(rows)
+    :text => parse_ladder(run)
+    :file => Library.open(fake_folder()).load_ladder("ladder.csv")
+  }
+}
+
+// One alkane of a true run, which the analyst may have left out.
+data Eluted { wait: u16, is_typed: Bool }
+type Run = List<Eluted> where it.size <= 8
+
+test "rows that are left out never change a peak's index" (run: Run) {
+  var all = List<Alkane>(), typed = List<Alkane>(), time: Time = 0
+  for eluted in run {
+    time += Time.units(Int(eluted.wait) + 1)
+    alkane = Alkane { carbons: Carbons(all.size + 8), time }
+    all.push(alkane)
+    if eluted.is_typed { typed.push(alkane) }
+  }
+
+  ladder = each(Source.all).load(typed) catch BadLadder(_) { return }
+  whole = Ladder.new(all)
+  for alkane in all {
+    for peak in [alkane.time, alkane.time - 0.000001] {
+      index = ladder.index_of(peak) catch OutsideLadder(_) { continue }
+      expect index == whole.index_of(peak)
+    }
+  }
+}
+
 test "an export's names needn't be in UTF-8" {
   Fs.write_file("ladder.csv", concat(["name,carbons,time\nd", [0xe9], "cane,10,6\n,11,9\n"]))
   expect new_library().load_ladder("ladder.csv").index_of(7.5) == 1050
