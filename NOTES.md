@@ -1,7 +1,6 @@
 # Notes
 
 ## Open questions about the spec
-- **May a ladder skip alkanes?** Ladders of only the even alkanes are common, so they're accepted, and a peak is interpolated across the gap. A peak between C10 and C12 is then only promised an index from 1000 to 1200, since the run doesn't show which side of C11 it's on. But a row that's left out by mistake passes too. With C10 at 6, C11 at 9 and C12 at 13.2, a peak at 9.3 gets 1107.14, and without C11's row it gets 1091.67, below the 1100 that the spec promises. The alternative is to refuse a gap unless the caller asks for it.
 - **Are "Limonene" and "limonene" one compound?** They're kept apart. Case carries meaning in chemistry (n-butylaniline isn't N-butylaniline), and a wrong merge can't be undone, while two entries show up side by side in a search. But the tolerance doesn't apply between them, so one at 1030 and the other at 1090 are both accepted. The same goes for a name with an invisible character, such as a byte-order mark, and a name that's only a zero-width space doesn't count as blank.
 - **Is an entry in the window if only its range reaches it?** No. The window is measured to the entry's index.
 - **Should a measurement be withdrawable?** None can be. So if a compound's first is mistyped, as 93 for 939, every right one is rejected until someone edits the phase's file. The alternative is a call that removes an entry.
@@ -9,7 +8,7 @@
 - **Must rule 7 hold if someone deletes library.lock?** It doesn't if a writer has the lock then, since the next one locks a new file. README.md warns against it. Locking the folder itself would need more rights than `may use files` gives a package.
 
 ## Rules that must always hold
-1. A peak between the alkanes with n and n+1 carbons never gets an index below 100n or above 100(n+1).
+1. A peak between the alkanes with n and n+1 carbons never gets an index below 100n or above 100(n+1). Unless the caller allows gaps, every index comes from two such alkanes. With gaps allowed, a peak is only bounded by the ladder's two alkanes around it.
 2. A peak outside the ladder is refused, and never extrapolated.
 3. An entry's index lies between its lowest and highest accepted measurements, and their spread never exceeds the phase's tolerance.
 4. A rejected measurement leaves the entry unchanged.
@@ -18,7 +17,7 @@
 7. A measurement that was accepted is never lost, even if another analyst adds one at the same time or the power fails.
 
 ## Other rules that a user would notice
-- A ladder needs at least two alkanes, of 1 to 65,535 carbons, in any order. It's refused if one is repeated, has a negative time, or doesn't elute after the lighter ones.
+- A ladder needs at least two alkanes, of 1 to 65,535 carbons, in any order. It's refused if one is repeated, has a negative time, or doesn't elute after the lighter ones. Any of those is the reason given, even if an alkane is missing too.
 - A ladder's CSV needs just one column headed `carbons` and one headed `time`, in lower case. Its other columns are ignored, whatever their headings.
 - A peak at exactly the time of the ladder's first or last alkane is inside the ladder.
 - Indices, means and a CSV's times are rounded to their last place, with a tie going to the even digit. A time is rounded from all the digits that its cell has.

@@ -42,8 +42,8 @@ demo/main.stet is a longer example to start from.
 |-|-|
 | `Library.open(folder, max_wait: 30s)` | Opens a library, and creates its folder if that's missing. |
 | `library.add_phase(name, tolerance)` | Adds a phase. Adding it again does nothing, or fails with `ToleranceDiffers`. |
-| `library.load_ladder(file)`, `parse_ladder(text)` | Reads a ladder from CSV with the columns `carbons` and `time`. The file is in the granted folder. |
-| `Ladder.new(alkanes)` | Makes a ladder from a list of `Alkane { carbons, time }`. |
+| `library.load_ladder(file, allow_gaps: false)`, `parse_ladder(text, allow_gaps: false)` | Reads a ladder from CSV with the columns `carbons` and `time`. The file is in the granted folder. |
+| `Ladder.new(alkanes, allow_gaps: false)` | Makes a ladder from a list of `Alkane { carbons, time }`. |
 | `ladder.index_of(time)` | Returns a peak's index, or fails with `OutsideLadder`. |
 | `library.add(phase, compound, index)` | Merges and saves a measurement, and returns its `Entry`, or fails with a `Rejection`. |
 | `library.add_all(phase, measurements)` | Adds many with one save, and returns `:merged(entry)` or `:rejected(reason)` for each. |
@@ -55,6 +55,11 @@ An entry's index is the mean of its accepted measurements, and its spread is the
 
 Numbers are exact decimals. An index has two places. A time has six, and may be in any unit so long as a ladder and its peaks agree. To convert your own numbers, use `Time.from_float(seconds, :half_even)` or `Time.read(text)`. An index can't be negative, so read one with `IndexUnits` in the same way, and then check it with `Index.of`. Each of these returns none for a bad value.
 
+## Ladders with gaps
+A ladder needs every alkane from its lightest to its heaviest. Otherwise it's refused with `BadLadder.missing_alkane(carbons)`, which gives the lightest one that's missing.
+
+If your lab runs only some alkanes, such as the even ones, pass `allow_gaps: true`. A peak is then only bounded by the two alkanes around it, so one between C10 and C12 may get anything from 1000 to 1200, whichever side of C11 it's really on. And a missing row goes unnoticed, as may a mistyped carbon number.
+
 ## The folder
 Each phase is one JSON file, and no file may exceed the size cap on your grant. At about 125 bytes an entry, 64 MiB holds half a million. Each call reads the phase's whole file, which takes a few tenths of a second at that size. So use `add_all` for a whole run, and a snapshot for many searches.
 
@@ -64,6 +69,8 @@ If a change fails with an `io.Error` of `:other`, as from a failing disk, it may
 
 ## What's proved
 - A peak between the ladder's alkanes with n and n+1 carbons gets an index from 100n to 100(n+1). It's the linear interpolation, to the nearest hundredth, and a tie goes to the even one.
+- Unless gaps are allowed, every index comes from two such alkanes, since a ladder that's accepted has no gap, whether it's from a list, CSV text or a file.
+- `Ladder.new` refuses a list for a missing alkane exactly when gaps aren't allowed and a gap is its only fault, and gives the lightest one that's missing.
 - A peak is refused exactly when it's before the ladder's first alkane or after its last.
 - An entry's count, range and mean are those of its accepted measurements, and the mean is rounded in the same way. Its index lies between the lowest and the highest, and their spread never exceeds the phase's tolerance.
 - Once `add` has read the phase, it rejects a measurement exactly when that would exceed the tolerance, or overflow the entry's 64-bit count or total. It then gives the true reason, and saves nothing. Otherwise it saves the phase that it read, with just that compound's entry changed, and returns that entry.
@@ -82,4 +89,4 @@ Each of these is about one call, and the phase that it read. They stop at the gr
 - Each phase file is checked against the rules for ranges and tolerance whenever it's read. An edit or damage that keeps to those rules isn't noticed, and gives wrong answers.
 - That no accepted measurement is lost is only tested, for `add`, `add_all` and `add_phase`, with several writers at once, crashes, disk faults and a power cut. It's proved that each takes the lock before it reads and saves, but not that the lock keeps other writers out.
 - That a new phase outlives a power cut, and that only `:other` can leave a failed change saved, are only tested, on a simulated disk.
-- Reading CSV and rounding its times, the reason that a bad ladder is given, which names mean the same phase and which file that has, `phase_names`, the size cap, and the length and order of waits for the lock are only tested. One test compares the whole library with a plain list of measurements.
+- Reading CSV and rounding its times, allowing gaps in CSV, the other reasons that a bad ladder is given, which names mean the same phase and which file that has, `phase_names`, the size cap, and the length and order of waits for the lock are only tested. One test compares the whole library with a plain list of measurements.

@@ -5,15 +5,17 @@ import ./units { Index, IndexUnits, Time }
 pub type Carbons = u16 where 1 <= it
 pub data Alkane { carbons: Carbons, time: Time }
 
-// The alkanes of one run, lightest first. It may skip some, as a ladder of the even ones does.
+// The alkanes of one run, lightest first. It skips none, unless its maker allowed gaps.
 pub type Ladder { pub readonly alkanes: List<Alkane> }
   claim is_valid_run(@alkanes)
 
+// Why a run can't be a ladder. `missing_alkane` has the carbons of the lightest one that it lacks.
 pub type BadLadder =
   | too_few_alkanes
   | negative_time(Alkane)
   | repeated(Carbons)
   | out_of_order(lighter: Alkane, heavier: Alkane)
+  | missing_alkane(Carbons)
 
 pub BadLadder is Shown {
   fn text(self) -> Text {
@@ -22,6 +24,7 @@ pub BadLadder is Shown {
       :negative_time(alkane) => "C{alkane.carbons} has a negative time"
       :repeated(carbons) => "C{carbons} is in the ladder twice"
       :out_of_order(lighter, heavier) => "C{heavier.carbons} has to elute after C{lighter.carbons}"
+      :missing_alkane(carbons) => "C{carbons} is missing from the ladder"
     }
   }
 }
@@ -36,10 +39,18 @@ pub OutsideLadder is Shown {
   }
 }
 
-// Makes a ladder from a run's alkanes, which may be listed in any order.
-pub fn Ladder.new(run: [Alkane]) -> Ladder fails BadLadder {
+// Makes a ladder from a run's alkanes, which may be listed in any order. It needs every alkane
+// from its lightest to its heaviest, unless `allow_gaps` is set, as for a run of the even ones.
+pub fn Ladder.new(run: [Alkane], allow_gaps: Bool = false) -> Ladder fails BadLadder {
+  spec sorted = run.sorted_by(alkane => alkane.carbons)
   claim if succeeds { is_permutation(result.alkanes, run) }
-  claim if is_valid_run(run.sorted_by(alkane => alkane.carbons)) { succeeds }
+  claim if succeeds { allow_gaps or has_no_gaps(result.alkanes) }
+  claim if is_valid_run(sorted) and (allow_gaps or has_no_gaps(sorted)) { succeeds }
+
+  // A gap is the reason exactly when it's the run's only fault.
+  claim (fails :missing_alkane(_))
+    == (is_valid_run(sorted) and not allow_gaps and not has_no_gaps(sorted))
+  claim if fails :missing_alkane(carbons) { is_lightest_missing(sorted, carbons) }
 
   alkanes = run.sorted_by(alkane => alkane.carbons)
   if alkanes.size < 2 { fail :too_few_alkanes }
@@ -52,7 +63,23 @@ pub fn Ladder.new(run: [Alkane]) -> Ladder fails BadLadder {
     if lighter.time >= heavier.time { fail :out_of_order(lighter, heavier) }
   }
 
+  // This comes last, so that any other fault is reported whether or not gaps are allowed.
+  if not allow_gaps and lightest_missing(alkanes) is some(carbons) { fail :missing_alkane(carbons) }
+
   Ladder { alkanes }
+}
+
+fn lightest_missing(alkanes: [Alkane]) -> Carbons? {
+  proved require is_valid_run(alkanes)
+  claim (result is none) == has_no_gaps(alkanes)
+  claim if result is some(carbons) { is_lightest_missing(alkanes, carbons) }
+
+  for at in 1..alkanes.size {
+    next = alkanes[at - 1].carbons + 1
+    if next < alkanes[at].carbons { return next }
+  }
+
+  none
 }
 
 // Returns the index of the peak at `time`, by linear interpolation between the alkanes around it.
@@ -110,6 +137,18 @@ spec fn is_valid_run(alkanes: [Alkane]) -> Bool {
       alkanes[earlier].carbons < alkanes[later].carbons
         and alkanes[earlier].time < alkanes[later].time
     }
+  }
+}
+
+// Each alkane has one more carbon than the one before it.
+pub spec fn has_no_gaps(alkanes: [Alkane]) -> Bool {
+  every at in 1..alkanes.size { alkanes[at].carbons == alkanes[at - 1].carbons + 1 }
+}
+
+// Whether `carbons` falls in the first gap of these sorted alkanes, and is the lightest that does.
+spec fn is_lightest_missing(alkanes: [Alkane], carbons: Int) -> Bool {
+  any at in 1..alkanes.size {
+    has_no_gaps(alkanes[..at]) and alkanes[at - 1].carbons + 1 == carbons < alkanes[at].carbons
   }
 }
 

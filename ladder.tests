@@ -1,5 +1,5 @@
-fn ladder_of(run: [(Carbons, Time)]) -> Ladder {
-  Ladder.new(run.map(((carbons, time)) => Alkane { carbons, time }))
+fn ladder_of(run: [(Carbons, Time)], allow_gaps: Bool = false) -> Ladder {
+  Ladder.new(run.map(((carbons, time)) => Alkane { carbons, time }), allow_gaps)
 }
 
 fn index_at(time: Time) -> Index {
@@ -26,15 +26,33 @@ test "a peak outside the ladder is refused" {
 
 test "the alkanes may be listed in any order" {
   expect ladder_of([(11, 9), (9, 4), (10, 6)]).index_of(7.5) == 1050
+  expect ladder_of([(12, 13.2), (10, 6), (11, 9)], each(false, true)).index_of(9.3) == 1107.14
 }
 
 test "a ladder with a row left out or a mistyped carbon number is refused" {
-  expect ladder_of([(10, 6), (12, 13.2)]) fails _
-  expect ladder_of([(10, 6), (11, 9), (21, 13.2)]) fails _
+  expect ladder_of([(10, 6), (12, 13.2)]) fails :missing_alkane(11)
+  expect ladder_of([(10, 6), (11, 9), (21, 13.2)]) fails :missing_alkane(12)
 }
 
-test "a peak is interpolated across an alkane that the ladder skips" {
-  expect ladder_of([(10, 6), (12, 14)]).index_of(12) == 1150
+test "the reason gives the lightest alkane that's missing" {
+  expect ladder_of([(8, 3), (10, 6), (12, 13.2)]) fails :missing_alkane(9)
+  expect ladder_of([(12, 13.2), (10, 6), (8, 3)]) fails :missing_alkane(9)
+  expect ladder_of([(65_533, 3), (65_535, 6)]) fails :missing_alkane(65_534)
+  expect "{BadLadder.missing_alkane(9)}" == "C9 is missing from the ladder"
+}
+
+test "a ladder with a gap and another fault is refused for the other" {
+  allow_gaps = each(false, true)
+  expect ladder_of([(8, -3), (10, 6)], allow_gaps) fails :negative_time(Alkane { carbons: 8, .. })
+  expect ladder_of([(8, 3), (10, 6), (10, 7)], allow_gaps) fails :repeated(10)
+  expect ladder_of([(8, 3), (10, 6), (12, 5)], allow_gaps) fails :out_of_order(
+    Alkane { carbons: 10, .. },
+    Alkane { carbons: 12, .. },
+  )
+}
+
+test "a peak is interpolated across an alkane that the ladder may skip" {
+  expect ladder_of([(10, 6), (12, 14)], allow_gaps: true).index_of(12) == 1150
 }
 
 test "an index halfway between two hundredths goes to the even one" {
@@ -44,7 +62,7 @@ test "an index halfway between two hundredths goes to the even one" {
 
 test "the widest ladder doesn't overflow" {
   latest = Time.units(Int.max_value())
-  ladder = ladder_of([(1, 0), (65_535, latest)])
+  ladder = ladder_of([(1, 0), (65_535, latest)], allow_gaps: true)
   expect ladder.index_of(latest.div(2, :down)) == 3_276_800
   expect ladder.index_of(latest) == 6_553_500
 }

@@ -2,7 +2,7 @@
 
 import csv
 import decimal
-import ./ladder { Alkane, BadLadder, Carbons, Ladder }
+import ./ladder { Alkane, BadLadder, Carbons, Ladder, has_no_gaps }
 import ./units { Time }
 
 // An instrument's export may have more places than a Time does, as in 7.25333333333, so a time is
@@ -19,7 +19,10 @@ ExportedTime is Shown, FromText {
 data Row is csv.Csv { carbons: Carbons, time: ExportedTime }
 
 // Reads a header with the columns "carbons" and "time", and then a row for each alkane.
-pub fn parse(text: Str) -> Ladder fails csv.ParseError | csv.RecordError | BadLadder {
+pub fn parse(text: Str, allow_gaps: Bool = false) -> Ladder
+    fails csv.ParseError | csv.RecordError | BadLadder {
+  claim if succeeds { allow_gaps or has_no_gaps(result.alkanes) }
+
   refuse_repeated_columns(text)
   options = csv.Options {
     header_rules: csv.HeaderRules { duplicate_names: :first },
@@ -27,7 +30,7 @@ pub fn parse(text: Str) -> Ladder fails csv.ParseError | csv.RecordError | BadLa
   }
 
   rows = csv.decode_with<Row>(text, options, records: csv.RecordOptions { trim_cells: true })
-  Ladder.new(rows.map(row => row.alkane()))
+  Ladder.new(rows.map(row => row.alkane()), allow_gaps)
 }
 
 // Other columns may share a heading, but with two for the times, either could be the wrong one.

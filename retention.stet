@@ -62,8 +62,12 @@ pub ToleranceDiffers is Shown {
 pub unique type Library { folder: grants.Writable, max_wait: Duration }
 
 // Reads a ladder run from CSV with the columns "carbons" and "time". Other columns are ignored.
-pub fn parse_ladder(text: Str) -> Ladder fails csv.ParseError | csv.RecordError | BadLadder {
-  ladder_csv.parse(text)
+// As with `Ladder.new`, a run that skips an alkane is refused unless `allow_gaps` is set.
+pub fn parse_ladder(text: Str, allow_gaps: Bool = false) -> Ladder
+    fails csv.ParseError | csv.RecordError | BadLadder {
+  claim if succeeds { allow_gaps or ladder.has_no_gaps(result.alkanes) }
+
+  ladder_csv.parse(text, allow_gaps)
 }
 
 // Opens the library in `folder`, and creates the folder if it's missing. The grant's size cap
@@ -298,12 +302,13 @@ pub fn Library.search(self, phase_name: Str, measured: Index, window: Width) -> 
 }
 
 // Reads a ladder run from a CSV file in the folder, such as "runs/ladder.csv". See `parse_ladder`.
-pub fn Library.load_ladder(self, file: Str) -> Ladder
+pub fn Library.load_ladder(self, file: Str, allow_gaps: Bool = false) -> Ladder
     fails BadLadder | csv.ParseError | csv.RecordError | io.Error uses files.read {
   claim never uses files except [grants.Readable.read]
+  claim if succeeds { allow_gaps or ladder.has_no_gaps(result.alkanes) }
 
   // Only numbers are used, so it's no matter if an export's other columns aren't in UTF-8.
-  parse_ladder(@folder.readable.read(file).utf8_lossy())
+  parse_ladder(@folder.readable.read(file).utf8_lossy(), allow_gaps)
 }
 
 spec fn has_blank_name(batch: [Measurement]) -> Bool {

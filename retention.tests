@@ -156,20 +156,26 @@ test "a peak goes from a ladder run to a search" {
 test "a ladder that lacks an alkane is refused as CSV text and as a file" {
   run = "carbons,time\n10,6\n12,13.2\n"
   Fs.write_file("ladder.csv", run)
-  expect parse_ladder(run) fails BadLadder(_)
-  expect new_library().load_ladder("ladder.csv") fails BadLadder(_)
+  expect parse_ladder(run) fails BadLadder.missing_alkane(11)
+  expect new_library().load_ladder("ladder.csv") fails BadLadder.missing_alkane(11)
 }
 
 type Source = list | text | file
 
-fn Source.load(self, rows: [Alkane]) -> Ladder {
+fn Source.load(self, rows: [Alkane], allow_gaps: Bool = false) -> Ladder {
   run = "carbons,time\n{rows.map(row => "{row.carbons},{row.time}\n").join("")}"
   Fs.write_file("ladder.csv", run)
   match self {
-    :list => Ladder.new(rows)
-    :text => parse_ladder(run)
-    :file => Library.open(fake_folder()).load_ladder("ladder.csv")
+    :list => Ladder.new(rows, allow_gaps)
+    :text => parse_ladder(run, allow_gaps)
+    :file => Library.open(fake_folder()).load_ladder("ladder.csv", allow_gaps)
   }
+}
+
+test "gaps may be allowed, wherever a ladder comes from" {
+  rows = [Alkane { carbons: 10, time: 6 }, Alkane { carbons: 12, time: 13.2 }]
+  ladder = each(Source.all).load(rows, allow_gaps: true)
+  expect ladder.index_of(9.3) == 1091.67 and ladder.index_of(9.6) == 1100
 }
 
 // One alkane of a true run, which the analyst may have left out.
