@@ -338,3 +338,39 @@ test "a batch that fails saves none of its measurements" {
   expect library.phase("DB-5").entries.size == 0
   expect library.add_all("DB-1", []) fails UnknownPhase { name: "DB-1" }
 }
+
+// The compound, index and count of each candidate.
+fn rows_of(found: [Candidate]) -> List<(Text, Index, Int)> {
+  found.map(one => (one.compound, one.index, one.count))
+}
+
+test "a name that's pasted with invisible characters meets its compound's tolerance" {
+  library = new_library()
+  _ = library.add("DB-5", "limonene", 1030)
+  expect library.add("DB-5", "limo\u{ad}nene", 1090) fails Rejection.too_wide(60, 10)
+  expect library.add("DB-5", "\u{feff} limonene\u{200b}", 1032).count == 2
+  expect rows_of(library.search("DB-5", 1031, 100)) == [("limonene", 1031, 2)]
+}
+
+test "any white space inside a name is one ordinary space" {
+  library = new_library()
+  batch = batch_of([
+    ("ethyl acetate", 610),
+    ("ethyl\u{a0}\u{200b} acetate", 612),
+    ("ethyl\u{a0}acetate", 650),
+    ("Ethyl acetate", 650),
+  ])
+
+  expect library.add_all("DB-5", batch)
+    is [:merged(_), :merged(_), :rejected(:too_wide(40, 10)), :merged(_)]
+  expect rows_of(library.search("DB-5", 611, 100))
+    == [("ethyl acetate", 611, 2), ("Ethyl acetate", 650, 1)]
+}
+
+test "a compound's name is blank if none of it can be seen" {
+  library = new_library()
+  name = each("\u{200b}", "\u{200b} \u{ad}")
+  expect library.add("DB-5", name, 1100) fails BlankName {}
+  expect library.add_all("DB-5", batch_of([("linalool", 1099), (name, 1100)])) fails BlankName {}
+  expect library.phase("DB-5").entries.size == 0
+}
