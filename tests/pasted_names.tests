@@ -1,0 +1,138 @@
+// Names are typed with characters that can't be seen, and with any kind of white space.
+
+import grants { fake_folder }
+import retention { BlankName, Index, Library, Measurement, Outcome, Rejection }
+import system { FakeDisk }
+
+with Fs, Disk, FileInfo, FileControl = FakeDisk.new()
+
+// These two lists are copied from Unicode's data, so that they don't share the library's tables.
+// This one is Default_Ignorable_Code_Point.
+const invisibles: List<Char> = chars_in([
+  (0xad, 0xad),
+  (0x34f, 0x34f),
+  (0x61c, 0x61c),
+  (0x115f, 0x1160),
+  (0x17b4, 0x17b5),
+  (0x180b, 0x180f),
+  (0x200b, 0x200f),
+  (0x202a, 0x202e),
+  (0x2060, 0x206f),
+  (0x3164, 0x3164),
+  (0xfe00, 0xfe0f),
+  (0xfeff, 0xfeff),
+  (0xffa0, 0xffa0),
+  (0xfff0, 0xfff8),
+  (0x1bca0, 0x1bca3),
+  (0x1d173, 0x1d17a),
+  (0xe0000, 0xe0fff),
+])
+
+// And this one is White_Space.
+const spaces: List<Char> = chars_in([
+  (0x9, 0xd),
+  (0x20, 0x20),
+  (0x85, 0x85),
+  (0xa0, 0xa0),
+  (0x1680, 0x1680),
+  (0x2000, 0x200a),
+  (0x2028, 0x2029),
+  (0x202f, 0x202f),
+  (0x205f, 0x205f),
+  (0x3000, 0x3000),
+])
+
+fn chars_in(ranges: [(u32, u32)]) -> List<Char> {
+  var chars = List<Char>()
+  for (first, last) in ranges {
+    for code in first..=last { chars.push(Char(code)) }
+  }
+
+  chars
+}
+
+fn new_library() -> Library {
+  library = Library.open(fake_folder())
+  library.add_phase("DB-5", 10)
+  library
+}
+
+fn counts(library: Library) -> List<(Text, Int)> {
+  library.search("DB-5", 1030, 1000).map(one => (one.compound, one.count))
+}
+
+test "no invisible character or kind of space makes a second entry" {
+  names =
+    invisibles.map(c => "{c}ethyl{c} {c}ace{c}tate{c}") + spaces.map(c => "{c}ethyl{c}acetate{c}")
+
+  library = new_library()
+  _ = library.add_all("DB-5", names.map(compound => Measurement { compound, index: 1030 }))
+  expect counts(library) == [("ethyl acetate", names.size)]
+}
+
+// What can be seen, which includes some look-alikes that have to stay apart.
+table Mark | typed: Str {
+  small    | "e"
+  capital  | "E"
+  accent   | "\u{301}"
+  hyphen   | "-"
+  en_dash  | "\u{2013}"
+  two      | "2"
+  low_two  | "\u{2082}"
+}
+
+type Piece = mark(Mark) | invisible(Size) | space(Size)
+type Pieces = List<Piece> where it.size <= 12
+
+fn Piece.typed(self) -> Text {
+  match self {
+    :mark(mark) => mark.typed
+    :invisible(n) => "{invisibles[n % invisibles.size]}"
+    :space(n) => "{spaces[n % spaces.size]}"
+  }
+}
+
+// What a reader sees: the marks, with one space wherever there was any between two of them.
+fn as_seen(pieces: [Piece]) -> Text {
+  var seen = "", is_apart = false
+  for piece in pieces {
+    match piece {
+      :mark(mark) => {
+        if is_apart and not seen.is_empty() { seen.add(" ") }
+        seen.add(mark.typed)
+        is_apart = false
+      }
+      :invisible(_) => {}
+      :space(_) => is_apart = true
+    }
+  }
+
+  seen.replace("e\u{301}", "é").replace("E\u{301}", "É")
+}
+
+type Way = alone | in_batch
+
+fn Way.add(self, library: Library, compound: Str, index: Index) -> Outcome {
+  match self {
+    :alone => :merged(library.add("DB-5", compound, index) catch Rejection(reason) {
+      return :rejected(reason)
+    })
+    :in_batch => library.add_all("DB-5", [Measurement { compound, index }])[0]
+  }
+}
+
+test "a measurement goes to the name that a reader sees, under its tolerance" (pieces: Pieces) {
+  library = new_library()
+  way = each(Way.all)
+  typed = pieces.map(piece => piece.typed()).join("")
+  seen = as_seen(pieces)
+  if seen.is_empty() {
+    expect way.add(library, typed, 1030) fails BlankName {}
+    return
+  }
+
+  _ = library.add("DB-5", seen, 1030)
+  expect way.add(library, typed, 1090) is :rejected(:too_wide(60, 10))
+  expect way.add(library, typed, 1032) is :merged(_)
+  expect counts(library) == [(seen, 2)]
+}
