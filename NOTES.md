@@ -1,7 +1,7 @@
 # Notes
 
 ## Open questions about the spec
-- **Are "Limonene" and "limonene" one compound?** They're kept apart. Case carries meaning in chemistry (n-butylaniline isn't N-butylaniline), and a wrong merge can't be undone, while two entries show up side by side in a search. But the tolerance doesn't apply between them, so one at 1030 and the other at 1090 are both accepted. The same goes for a name with an invisible character, such as a byte-order mark, and a name that's only a zero-width space doesn't count as blank.
+- **Are "Limonene" and "limonene" one compound?** They're kept apart. Case carries meaning in chemistry (n-butylaniline isn't N-butylaniline), and a wrong merge can't be undone, while two entries show up side by side in a search. But the tolerance doesn't apply between them, so one at 1030 and the other at 1090 are both accepted.
 - **Is an entry in the window if only its range reaches it?** No. The window is measured to the entry's index.
 - **Should a measurement be withdrawable?** None can be. So if a compound's first is mistyped, as 93 for 939, every right one is rejected until someone edits the phase's file. The alternative is a call that removes an entry.
 - **Should a phase file have a checksum?** It has none, so it can be mended by hand. But a wrong total that's still within the range is believed: two measurements from 1025 to 1031 with a total of 2050 give an index of 1025. A checksum would catch that, and rule out edits by hand.
@@ -15,6 +15,8 @@
 5. A search returns exactly the entries on the requested phase within the requested window, closest first.
 6. The library never reads or writes outside its granted folder.
 7. A measurement that was accepted is never lost, even if another analyst adds one at the same time or the power fails.
+8. Compound names that differ only by invisible characters, or by the kind or amount of white space where both have some, go to one entry, under one tolerance.
+9. Every phase and entry that an earlier version saved can still be read and found, under the name that it was saved with.
 
 ## Other rules that a user would notice
 - A ladder needs at least two alkanes, of 1 to 65,535 carbons, in any order. It's refused if one is repeated, has a negative time, or doesn't elute after the lighter ones. Any of those is the reason given, even if an alkane is missing too.

@@ -60,6 +60,11 @@ A ladder needs every alkane from its lightest to its heaviest. Otherwise it's re
 
 If your lab runs only some alkanes, such as the even ones, pass `allow_gaps: true`. A peak is then only bounded by the two alkanes around it, so one between C10 and C12 may get anything from 1000 to 1200, whichever side of C11 it's really on. And a missing row goes unnoticed, as may a mistyped carbon number.
 
+## Names
+An invisible character is one that Unicode calls default ignorable, such as a soft hyphen, a zero-width space or a byte-order mark. When a measurement is added, its compound's name loses all of those, and each run of white space becomes one ordinary space. It's then trimmed and put in NFC form, and the call fails with `BlankName` if nothing is left. Other look-alikes, such as different dashes, still make different names, and the tolerance doesn't apply between them.
+
+An entry that an earlier version saved under an uncleaned name keeps that name and its numbers, and searches still find it. New measurements go to the cleaned name and aren't compared with that entry, so a search may show both.
+
 ## The folder
 Each phase is one JSON file, and no file may exceed the size cap on your grant. At about 125 bytes an entry, 64 MiB holds half a million. Each call reads the phase's whole file, which takes a few tenths of a second at that size. So use `add_all` for a whole run, and a snapshot for many searches.
 
@@ -75,7 +80,7 @@ If a change fails with an `io.Error` of `:other`, as from a failing disk, it may
 - An entry's count, range and mean are those of its accepted measurements, and the mean is rounded in the same way. Its index lies between the lowest and the highest, and their spread never exceeds the phase's tolerance.
 - Once `add` has read the phase, it rejects a measurement exactly when that would exceed the tolerance, or overflow the entry's 64-bit count or total. It then gives the true reason, and saves nothing. Otherwise it saves the phase that it read, with just that compound's entry changed, and returns that entry.
 - `add_all` judges each measurement by the same rule, against the entry that the earlier ones left, and each outcome has that reason or the new entry. One save holds all of those entries, and no other change.
-- Both keep a compound under its name with the outer spaces removed, in NFC form, and with its case as it was typed.
+- Both keep a compound under its name with no invisible characters or outer spaces, with one ordinary space for each run of white space, in NFC form, and otherwise as it was typed.
 - `add_phase` only saves if it found no file for that phase, and only succeeds if it saved or found the phase with that tolerance.
 - Once its save has succeeded, a change is never reported as failed.
 - A search returns each entry of the requested phase that's within the window, once, and no others, with its true spread. They're closest first, and then in order of name.

@@ -9,7 +9,7 @@ const file_suffix = ".json"
 const hint_size = 40
 const hash_size = 16
 
-// A phase or a compound was given a name with nothing but spaces in it.
+// A name has nothing but spaces in it, or for a compound, spaces and invisible characters.
 pub data BlankName {}
 
 pub BlankName is Shown {
@@ -28,6 +28,49 @@ pub fn tidy(name: Str) -> Text fails BlankName {
 
 pub spec fn is_blank(name: Str) -> Bool { unicode.trim(name).size == 0 }
 pub spec fn as_stored(name: Str) -> Text { unicode.nfc(unicode.trim(name)) }
+
+// Returns a compound's name as it's stored, so that a pasted one can't start a second entry that
+// looks the same. It's trimmed and composed last, since an invisible character may hide an outer
+// space, or come between a letter and its accent.
+pub fn tidy_compound(name: Str) -> Text fails BlankName {
+  claim fails == is_blank_compound(name)
+  claim if succeeds { result == as_compound(name) }
+
+  tidy(as_seen(name))
+}
+
+pub spec fn is_blank_compound(name: Str) -> Bool { is_blank(as_seen(name)) }
+pub spec fn as_compound(name: Str) -> Text { as_stored(as_seen(name)) }
+
+// Drops each invisible character, and then makes each run of white space one ordinary space.
+fn as_seen(name: Str) -> Text {
+  claim result.char_list() == single_spaced(visible(name.char_list()))
+
+  var seen = "", is_after_space = false
+  spec var done: [Char] = []
+  for c in name.chars {
+    invariant done + _rest.char_list() == name.char_list()
+    invariant seen.char_list() == single_spaced(visible(done))
+    invariant is_after_space == ends_in_space(visible(done))
+
+    spec done += [c]
+    if unicode.is_default_ignorable(c) { continue }
+    if not c.is_space() { seen.push_char(c) } else if not is_after_space { seen.push_char(' ') }
+    is_after_space = c.is_space()
+  }
+
+  seen
+}
+
+spec fn visible(chars: [Char]) -> [Char] { chars.filter(c => not unicode.is_default_ignorable(c)) }
+spec fn ends_in_space(chars: [Char]) -> Bool { chars.last() is some(c) and c.is_space() }
+
+spec fn single_spaced(chars: [Char]) -> [Char] {
+  last = chars.last() else return []
+  before = chars[..chars.size - 1]
+  single_spaced(before)
+    + if not last.is_space() { [last] } else if ends_in_space(before) { [] } else { [' '] }
+}
 
 // Two names with the same key are one phase, as "DB-5ms" and "db-5MS" are.
 pub fn phase_key(name: Str) -> Text { unicode.name_key(name) }

@@ -160,7 +160,7 @@ pub fn Library.phase(self, name: Str) -> Phase fails UnknownPhase | io.Error | D
 // safely on the disk. The index is checked against the entry that's in the folder now.
 pub fn Library.add(self, phase_name: Str, compound: Str, measured: Index) -> Entry
     fails Rejection | UnknownPhase | BlankName | DamagedFile | io.Error uses files, tasks {
-  spec key = names.as_stored(compound)
+  spec key = names.as_compound(compound)
 
   // It's rejected exactly when the entry that was read can't take it, and then nothing is saved.
   claim every Library.phase(_, _) returned was {
@@ -177,8 +177,8 @@ pub fn Library.add(self, phase_name: Str, compound: Str, measured: Index) -> Ent
   claim if phase_files.save returned _ { succeeds }
 
   // Any other failure is for a blank name, or is passed on from the lock, the read or the save.
-  claim (fails BlankName) == names.is_blank(compound)
-  claim if fails and not names.is_blank(compound) { lock.hold failed _ }
+  claim (fails BlankName) == names.is_blank_compound(compound)
+  claim if fails and not names.is_blank_compound(compound) { lock.hold failed _ }
 
   claim if succeeds {
     last phase_files.save(_, saved) returned _ and saved.entries.get(key) == result
@@ -190,7 +190,7 @@ pub fn Library.add(self, phase_name: Str, compound: Str, measured: Index) -> Ent
     lock.is_held() and last Library.phase returned was and phase.has_merged(was, key, measured, now)
   }
 
-  tidy_name = names.tidy(compound)
+  tidy_name = names.tidy_compound(compound)
   lock.hold(@folder, @max_wait, () => {
     claim succeeds or fails Rejection(_) or Library.phase failed _ or phase_files.save failed _
 
@@ -269,8 +269,8 @@ fn offer_all(edit current: Phase, batch: [Measurement]) -> List<Outcome> fails B
 }
 
 fn offer(edit current: Phase, measurement: Measurement) -> Outcome fails BlankName {
-  spec key = names.as_stored(measurement.compound)
-  claim fails == names.is_blank(measurement.compound)
+  spec key = names.as_compound(measurement.compound)
+  claim fails == names.is_blank_compound(measurement.compound)
   claim if succeeds {
     is_outcome((old current).entries.get(key), measurement.index, current.tolerance, result)
   }
@@ -281,7 +281,7 @@ fn offer(edit current: Phase, measurement: Measurement) -> Outcome fails BlankNa
       and phase.has_merged(old current, key, measurement.index, current)
   }
 
-  tidy_name = names.tidy(measurement.compound)
+  tidy_name = names.tidy_compound(measurement.compound)
   merged = current.add(tidy_name, measurement.index) catch reason { return :rejected(reason) }
   :merged(merged)
 }
@@ -312,7 +312,7 @@ pub fn Library.load_ladder(self, file: Str, allow_gaps: Bool = false) -> Ladder
 }
 
 spec fn has_blank_name(batch: [Measurement]) -> Bool {
-  any measurement in batch { names.is_blank(measurement.compound) }
+  any measurement in batch { names.is_blank_compound(measurement.compound) }
 }
 
 // Whether `outcome` is what has to become of a measurement that meets the entry `before`.
@@ -327,7 +327,7 @@ spec fn is_outcome(before: Entry?, measured: Index, tolerance: Width, outcome: O
 // Whether each measurement has the right outcome for the entry that those before it left.
 spec fn are_outcomes(was: Phase, batch: [Measurement], outcomes: [Outcome]) -> Bool {
   outcomes.size == batch.size and every at in 0..batch.size {
-    before = entry_after(was, batch[..at], outcomes[..at], names.as_stored(batch[at].compound))
+    before = entry_after(was, batch[..at], outcomes[..at], names.as_compound(batch[at].compound))
     is_outcome(before, batch[at].index, was.tolerance, outcomes[at])
   }
 }
@@ -348,7 +348,7 @@ spec fn entry_after(
 ) -> Entry? {
   if batch.size == 0 or outcomes.size != batch.size { return was.entries.get(compound) }
   end = batch.size - 1
-  if outcomes[end] is :merged(merged) and names.as_stored(batch[end].compound) == compound {
+  if outcomes[end] is :merged(merged) and names.as_compound(batch[end].compound) == compound {
     return merged
   }
 

@@ -374,3 +374,28 @@ test "a compound's name is blank if none of it can be seen" {
   expect library.add_all("DB-5", batch_of([("linalool", 1099), (name, 1100)])) fails BlankName {}
   expect library.phase("DB-5").entries.size == 0
 }
+
+// Writes a phase as it was saved before names were cleaned, under the file name that it got then.
+fn write_uncleaned_db1() {
+  Fs.write_file(
+    "phase----db-1-d0a9d5b62c230ca9.json",
+    """
+      \{"name": "\u{feff}DB-1", "tolerance": 10.00, "entries": \{
+        "limonene\u{200b}": \{"count": 1, "lowest": 1090.00, "highest": 1090.00, "total": 1090.00},
+        "ethyl\u{a0} acetate": \{"count": 1, "lowest": 610.00, "highest": 610.00, "total": 610.00},
+        "\u{200b}": \{"count": 1, "lowest": 600.00, "highest": 600.00, "total": 600.00}}}
+      """,
+  )
+}
+
+test "a saved entry keeps its uncleaned name, and new measurements go to the cleaned one" {
+  write_uncleaned_db1()
+  library = Library.open(fake_folder())
+  db1 = "\u{feff}DB-1"
+  _ = library.add(db1, "limonene\u{200b}", 1030)
+  _ = library.add_all(db1, batch_of([("ethyl\u{a0} acetate", 612)]))
+  expect rows_of(library.search(db1, 1030, 60))
+    == [("limonene", 1030, 1), ("limonene\u{200b}", 1090, 1)]
+  expect rows_of(library.search(db1, 600, 60))
+    == [("\u{200b}", 600, 1), ("ethyl\u{a0} acetate", 610, 1), ("ethyl acetate", 612, 1)]
+}

@@ -13,13 +13,15 @@ table Column | tolerance: Int {
   nonpolar   | 4
 }
 
-// Ways to type three compounds' names. Two of them differ only in case, and the third comes between
+// Ways to type four compounds' names. Two of them differ only in case, and the others come between
 // those in byte order.
-table Compound | typed: Str               | stored: Str {
-  on_ring      | "n-butylaniline"         | "n-butylaniline"
-  on_nitrogen  | "N-butylaniline"         | "N-butylaniline"
-  composed     | "caféstol"               | "caféstol"
-  decomposed   | " cafe\u{301}stol\u{a0}" | "caféstol"
+table Compound | typed: Str                  | stored: Str {
+  on_ring      | "n-butylaniline"            | "n-butylaniline"
+  on_nitrogen  | "N-butylaniline"            | "N-butylaniline"
+  composed     | "caféstol"                  | "caféstol"
+  decomposed   | " cafe\u{301}stol\u{a0}"    | "caféstol"
+  spaced       | "ethyl acetate"             | "ethyl acetate"
+  pasted       | "ethyl\u{a0} ace\u{ad}tate" | "ethyl acetate"
 }
 
 type Near = Int where 0 <= it <= 16
