@@ -399,3 +399,10 @@ test "a saved entry keeps its uncleaned name, and new measurements go to the cle
   expect rows_of(library.search(db1, 600, 60))
     == [("\u{200b}", 600, 1), ("ethyl\u{a0} acetate", 610, 1), ("ethyl acetate", 612, 1)]
 }
+
+test "a phase's name that's pasted with a byte-order mark doesn't start a second phase" {
+  library = Library.open(fake_folder())
+  library.add_phase("DB-5", 10)
+  expect library.add_phase("\u{feff}DB-5", 10) fails _
+  expect library.phase_names() == ["DB-5"]
+}
