@@ -72,6 +72,10 @@ spec fn single_spaced(chars: [Char]) -> [Char] {
     + if not last.is_space() { [last] } else if ends_in_space(before) { [] } else { [' '] }
 }
 
+pub spec fn has_invisible(name: Str) -> Bool {
+  any c in name.char_list() { unicode.is_default_ignorable(c) }
+}
+
 // Two names with the same key are one phase, as "DB-5ms" and "db-5MS" are.
 pub fn phase_key(name: Str) -> Text { unicode.name_key(name) }
 

@@ -98,6 +98,9 @@ pub fn Library.add_phase(self, name: Str, tolerance: Width)
       and added.entries.size == 0
   }
 
+  // A new phase's name has no character that can't be seen.
+  claim if phase_files.save called { not names.has_invisible(name) }
+
   // It only succeeds if the phase is then safely in the folder, with this tolerance.
   claim if succeeds {
     phase_files.save returned _
