@@ -25,7 +25,7 @@
 - Indices, means and a CSV's times are rounded to their last place, with a tie going to the even digit. A time is rounded from all the digits that its cell has.
 - A spread equal to the tolerance is accepted. Measurements are judged in the order that they come, so an entry's first is always accepted, and none can be withdrawn.
 - A phase has to be added before it's used. Adding to an unknown phase or searching one fails with `UnknownPhase`, so that a typo isn't taken for "no candidates".
-- Phase names ignore case, and keep the spelling that was added first. All names lose their outer spaces, are put in Unicode's NFC form, and can't be blank. A blank name fails a whole batch, and none of it is saved.
+- Phase names ignore case, and keep the spelling that was added first, including its inner white space. All names lose their outer spaces, are put in Unicode's NFC form, and can't be blank. A blank name fails a whole batch, and none of it is saved.
 - Candidates at the same distance are in the byte order of their names.
 - A phase file that's damaged, or has a field that this version doesn't know, is never overwritten. Calls on that phase, and `phase_names`, fail with `DamagedFile`. Other files in the folder are ignored.
 - A change that would take a file over the size cap fails with an `io.Error` of `:too_large`, and one that can't get the lock within `max_wait` with `:busy`. Neither changes anything, and nor does any other failure but an `io.Error` of `:other`.

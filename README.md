@@ -65,6 +65,8 @@ An invisible character is one that Unicode calls default ignorable, such as a so
 
 An entry that an earlier version saved under an uncleaned name keeps that name and its numbers, and searches still find it. New measurements go to the cleaned name and aren't compared with that entry, so a search may show both.
 
+A phase's name isn't cleaned. If a new one has an invisible character, `add_phase` fails with `InvisibleCharacter`, whose message gives the first one's code, such as U+FEFF. A phase that's already saved under such a name works as before, by the name that `phase_names` gives.
+
 ## The folder
 Each phase is one JSON file, and no file may exceed the size cap on your grant. At about 125 bytes an entry, 64 MiB holds half a million. Each call reads the phase's whole file, which takes a few tenths of a second at that size. So use `add_all` for a whole run, and a snapshot for many searches.
 
@@ -81,10 +83,10 @@ If a change fails with an `io.Error` of `:other`, as from a failing disk, it may
 - Once `add` has read the phase, it rejects a measurement exactly when that would exceed the tolerance, or overflow the entry's 64-bit count or total. It then gives the true reason, and saves nothing. Otherwise it saves the phase that it read, with just that compound's entry changed, and returns that entry.
 - `add_all` judges each measurement by the same rule, against the entry that the earlier ones left, and each outcome has that reason or the new entry. One save holds all of those entries, and no other change.
 - Both keep a compound under its name with no invisible characters or outer spaces, with one ordinary space for each run of white space, in NFC form, and otherwise as it was typed.
-- `add_phase` only saves if it found no file for that phase, and only succeeds if it saved or found the phase with that tolerance.
+- `add_phase` only saves if it found no file for that phase and was given a name with no invisible character. It only succeeds if it saved or found the phase with that tolerance.
 - Once its save has succeeded, a change is never reported as failed.
 - A search returns each entry of the requested phase that's within the window, once, and no others, with its true spread. They're closest first, and then in order of name.
-- `add`, `add_all`, `add_phase` and `search` refuse nothing else. Any other failure is for a blank name or a differing tolerance, or is passed on from locking, reading or saving, as an unknown phase is.
+- `add`, `add_all`, `add_phase` and `search` refuse nothing else. Any other failure is for a blank name, an invisible character in a new phase's name or a differing tolerance, or is passed on from locking, reading or saving, as an unknown phase is.
 - If a phase's file has the bytes that were saved, it reads back as the same phase. A file that can't be read is never taken for a missing one.
 
 Each of these is about one call, and the phase that it read. They stop at the grant's reads and saves, and rely on Stet's JSON and Unicode libraries.
@@ -94,4 +96,4 @@ Each of these is about one call, and the phase that it read. They stop at the gr
 - Each phase file is checked against the rules for ranges and tolerance whenever it's read. An edit or damage that keeps to those rules isn't noticed, and gives wrong answers.
 - That no accepted measurement is lost is only tested, for `add`, `add_all` and `add_phase`, with several writers at once, crashes, disk faults and a power cut. It's proved that each takes the lock before it reads and saves, but not that the lock keeps other writers out.
 - That a new phase outlives a power cut, and that only `:other` can leave a failed change saved, are only tested, on a simulated disk.
-- Reading CSV and rounding its times, allowing gaps in CSV, the other reasons that a bad ladder is given, which names mean the same phase and which file that has, `phase_names`, the size cap, and the length and order of waits for the lock are only tested. One test compares the whole library with a plain list of measurements.
+- Reading CSV and rounding its times, allowing gaps in CSV, the other reasons that a bad ladder is given, which names mean the same phase and which file that has, which invisible character is reported, that an earlier version's uncleaned names are still found, `phase_names`, the size cap, and the length and order of waits for the lock are only tested. One test compares the whole library with a plain list of measurements.

@@ -16,6 +16,15 @@ pub BlankName is Shown {
   fn text(self) -> Text { "a phase or a compound needs a name" }
 }
 
+// A new phase's name has a character that can't be seen. This is its first.
+pub data InvisibleCharacter { character: Char }
+
+pub InvisibleCharacter is Shown {
+  fn text(self) -> Text {
+    "a new phase's name can't have the invisible character U+{Int(@character).hex(4).upper_ascii()}"
+  }
+}
+
 // Returns a name as it's stored. Case is kept, since n-butylaniline isn't N-butylaniline.
 pub fn tidy(name: Str) -> Text fails BlankName {
   claim fails == is_blank(name)
@@ -70,6 +79,16 @@ spec fn single_spaced(chars: [Char]) -> [Char] {
   before = chars[..chars.size - 1]
   single_spaced(before)
     + if not last.is_space() { [last] } else if ends_in_space(before) { [] } else { [' '] }
+}
+
+// A phase's name can't be cleaned as a compound's is. Its file is named after it, so that would
+// hide any phase that's already saved with such a character.
+pub fn refuse_invisible(name: Str) fails InvisibleCharacter {
+  claim fails == has_invisible(name)
+
+  for character in name.chars {
+    if unicode.is_default_ignorable(character) { fail InvisibleCharacter { character } }
+  }
 }
 
 pub spec fn has_invisible(name: Str) -> Bool {

@@ -37,6 +37,7 @@ pub type Phase = phase.Phase
 pub type Candidate = phase.Candidate
 
 pub type BlankName = names.BlankName
+pub type InvisibleCharacter = names.InvisibleCharacter
 pub type DamagedFile = phase_files.DamagedFile
 
 pub data Measurement { compound: Text, index: Index }
@@ -84,8 +85,11 @@ pub fn Library.open(take folder: grants.Writable, max_wait: Duration = 30s) -> L
 
 // Adds a stationary phase, on which no entry's spread may exceed `tolerance`. It does nothing if
 // the phase is already there with that tolerance, so a tool can call it each time that it starts.
+//
+// A new phase's name can't have an invisible character, but one that's already saved may.
 pub fn Library.add_phase(self, name: Str, tolerance: Width)
-    fails ToleranceDiffers | io.Error | BlankName | DamagedFile uses files, tasks {
+    fails ToleranceDiffers | io.Error | BlankName | InvisibleCharacter | DamagedFile
+    uses files, tasks {
   claim never uses files except [lock.hold, phase_files.load, phase_files.save, phase_files.sync]
   claim before phase_files.load(_, asked) { asked == names.as_stored(name) and lock.is_held() }
 
@@ -112,7 +116,7 @@ pub fn Library.add_phase(self, name: Str, tolerance: Width)
   // Once it has been saved, it's never reported as a failure.
   claim if phase_files.save returned _ { succeeds }
 
-  // It only fails for a blank name or another tolerance, or if the lock or the disk does.
+  // It only fails for a bad name or another tolerance, or if the lock or the disk does.
   claim (fails BlankName) == names.is_blank(name)
   claim if fails and not names.is_blank(name) { lock.hold failed _ }
 
@@ -123,6 +127,7 @@ pub fn Library.add_phase(self, name: Str, tolerance: Width)
         or phase_files.save failed _
         or phase_files.sync failed _
         or (last phase_files.load returned some(found) and found.tolerance != tolerance)
+        or (last phase_files.load returned none and names.has_invisible(name))
     }
 
     if phase_files.load(@folder.readable, tidy_name) is some(existing) {
@@ -132,6 +137,7 @@ pub fn Library.add_phase(self, name: Str, tolerance: Width)
 
       phase_files.sync(@folder, tidy_name)
     } else {
+      names.refuse_invisible(name)
       phase_files.save(@folder, Phase.new(tidy_name, tolerance))
     }
   })

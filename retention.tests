@@ -1,5 +1,6 @@
 import grants { fake_folder }
 import system { FakeDisk }
+import unicode
 
 with Fs, Disk, FileInfo, FileControl = FakeDisk.new()
 
@@ -32,6 +33,14 @@ test "phases are listed by name, and other files are ignored" {
 test "a phase is found by the name that it was added with" (name: Text) {
   library = Library.open(fake_folder())
   typed = each("{name}x", "x{name}")
+  if name.char_list().any(unicode.is_default_ignorable) {
+    expect library.add_phase(typed, 10) fails InvisibleCharacter { .. }
+    expect library.phase_names() == []
+
+    // An earlier version would have saved it.
+    phase_files.save(fake_folder(), Phase.new(names.tidy(typed), 10))
+  }
+
   library.add_phase(typed, 10)
   _ = library.add(typed, "limonene", 1030)
   expect library.phase_names().map(listed => library.search(listed, 1030, 0).size) == [1]
@@ -75,7 +84,7 @@ test "adding a phase again keeps its entries, whichever way its tolerance differ
   expect Fs.files == before
 }
 
-test "a phase may have any name but a blank one" {
+test "a phase may have any visible name but a blank one" {
   library = Library.open(fake_folder())
   name = each("SE-30/OV-101", "../../etc/passwd", "/tmp/x", "..", "a\u{0}b", "ポリ".repeat(200))
   library.add_phase(name, 5)
@@ -403,6 +412,36 @@ test "a saved entry keeps its uncleaned name, and new measurements go to the cle
 test "a phase's name that's pasted with a byte-order mark doesn't start a second phase" {
   library = Library.open(fake_folder())
   library.add_phase("DB-5", 10)
-  expect library.add_phase("\u{feff}DB-5", 10) fails _
+  expect library.add_phase("\u{feff}DB-5", 10) fails InvisibleCharacter { character: '\u{feff}' }
   expect library.phase_names() == ["DB-5"]
+}
+
+fn refusal_of(name: Str) -> Text {
+  Library.open(fake_folder()).add_phase(name, 10) catch InvisibleCharacter(e) { return "{e}" }
+  "accepted"
+}
+
+test "the message has the code of the first invisible character" {
+  start = "a new phase's name can't have the invisible character"
+  expect refusal_of("\u{feff}DB-5") == "{start} U+FEFF"
+  expect refusal_of("DB\u{ad}5\u{200b}") == "{start} U+00AD"
+  expect refusal_of("DB-5\u{e0001}") == "{start} U+E0001"
+  expect refusal_of(" \u{200b} ") == "{start} U+200B"
+}
+
+test "a phase that's already saved with an invisible character works as before" {
+  write_uncleaned_db1()
+  library = Library.open(fake_folder())
+  expect library.phase_names() == ["\u{feff}DB-1"]
+  library.add_phase(each("\u{feff}DB-1", " \u{feff}db-1"), 10)
+  expect library.add_phase("\u{feff}DB-1", 5) fails ToleranceDiffers { tolerance: 10, .. }
+  expect library.phase("\u{feff}DB-1").entries.size == 3
+  expect library.phase("DB-1") fails UnknownPhase { .. }
+}
+
+test "the white space inside a phase's name is kept as it's typed" {
+  library = Library.open(fake_folder())
+  phases: List<Text> = ["DB  5", "DB 5", "DB\u{a0}5"]
+  for name in phases { library.add_phase(name, 10) }
+  expect library.phase_names() == phases
 }
