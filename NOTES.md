@@ -1,20 +1,16 @@
 # Notes
 
 ## Open questions about the spec
-- **Are "Limonene" and "limonene" one compound?** They're kept apart. Case carries meaning in chemistry (n-butylaniline isn't N-butylaniline), and a wrong merge can't be undone, while two entries show up side by side in a search. But the tolerance doesn't apply between them, so one at 1030 and the other at 1090 are both accepted.
-- **Is an entry in the window if only its range reaches it?** No. The window is measured to the entry's index.
-- **Should a measurement be withdrawable?** None can be. So if a compound's first is mistyped, as 93 for 939, every right one is rejected until someone edits the phase's file. The alternative is a call that removes an entry.
-- **Should a phase file have a checksum?** It has none, so it can be mended by hand. But a wrong total that's still within the range is believed: two measurements from 1025 to 1031 with a total of 2050 give an index of 1025. A checksum would catch that, and rule out edits by hand.
-- **Must rule 7 hold if someone deletes library.lock?** It doesn't if a writer has the lock then, since the next one locks a new file. README.md warns against it. Locking the folder itself would need more rights than `may use files` gives a package.
+None.
 
 ## Rules that must always hold
 1. A peak between the alkanes with n and n+1 carbons never gets an index below 100n or above 100(n+1). Unless the caller allows gaps, every index comes from two such alkanes. With gaps allowed, a peak is only bounded by the ladder's two alkanes around it.
 2. A peak outside the ladder is refused, and never extrapolated.
 3. An entry's index lies between its lowest and highest accepted measurements, and their spread never exceeds the phase's tolerance.
 4. A rejected measurement leaves the entry unchanged.
-5. A search returns exactly the entries on the requested phase within the requested window, closest first.
+5. A search returns exactly the entries on the requested phase within the requested window, closest first. The window is measured to an entry's index, and not to its range.
 6. The library never reads or writes outside its granted folder.
-7. A measurement that was accepted is never lost, even if another analyst adds one at the same time or the power fails.
+7. A measurement that was accepted is never lost, even if another analyst adds one at the same time or the power fails. Nothing is promised if someone deletes library.lock during a write.
 8. Compound names that differ only by invisible characters, or by the kind or amount of white space where both have some, go to one entry, under one tolerance.
 9. Every phase and entry that an earlier version saved can still be read and found, under the name that it was saved with.
 
@@ -23,10 +19,13 @@
 - A ladder's CSV needs just one column headed `carbons` and one headed `time`, in lower case. Its other columns are ignored, whatever their headings.
 - A peak at exactly the time of the ladder's first or last alkane is inside the ladder.
 - Indices, means and a CSV's times are rounded to their last place, with a tie going to the even digit. A time is rounded from all the digits that its cell has.
-- A spread equal to the tolerance is accepted. Measurements are judged in the order that they come, so an entry's first is always accepted, and none can be withdrawn.
+- A spread equal to the tolerance is accepted. Measurements are judged in the order that they come, so an entry's first is always accepted.
+- No measurement can be withdrawn. So if a compound's first is mistyped, as 93 for 939, every right one is rejected until someone edits the phase's file. The owner wants withdrawing to be added later.
+- Compound names keep their case, since n-butylaniline isn't N-butylaniline. So "Limonene" and "limonene" are two entries, and the tolerance doesn't apply between them.
 - A phase has to be added before it's used. Adding to an unknown phase or searching one fails with `UnknownPhase`, so that a typo isn't taken for "no candidates".
 - Phase names ignore case, and keep the spelling that was added first, including its inner white space. All names lose their outer spaces, are put in Unicode's NFC form, and can't be blank. A blank name fails a whole batch, and none of it is saved.
 - Candidates at the same distance are in the byte order of their names.
 - A phase file that's damaged, or has a field that this version doesn't know, is never overwritten. Calls on that phase, and `phase_names`, fail with `DamagedFile`. Other files in the folder are ignored.
+- A phase's file has no checksum, so it can be mended by hand. A wrong total that's still within the entry's range is believed.
 - A change that would take a file over the size cap fails with an `io.Error` of `:too_large`, and one that can't get the lock within `max_wait` with `:busy`. Neither changes anything, and nor does any other failure but an `io.Error` of `:other`.
 - When a change ends, the writer that's next in line goes ahead of that writer's following change. The others who are waiting are in no set order.
