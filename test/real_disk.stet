@@ -3,7 +3,7 @@
 import file_details
 import grants
 import io
-import retention { Index, IndexUnits, Library, Measurement }
+import retention { BadLadder, Index, IndexUnits, Library, Measurement }
 import tasks
 
 fn check(holds: Bool, rule: Str) {
@@ -74,6 +74,23 @@ fn large_library_works(folder: Path) {
   check(library.add("DB-5", "compound 0", 1000).count == 2, "a repeat finds its entry")
   check(library.search("DB-5", 1500, 5).size == 1001, "a window has its entries")
   check(library.search("DB-5", 1500, 5000).size == compounds, "a wide window has them all")
+
+  pasted = "compound{"\u{a0}\u{200b}".repeat(1 << 20)}0"
+  check(library.add("DB-5", pasted, 1000).count == 3, "a very long pasted name finds its entry")
+}
+
+// The run has every alkane that a ladder can have, heaviest first, except the last but one.
+fn longest_ladder_works(folder: Path) {
+  library = Library.open(grants.writable(folder))
+  var run = "carbons,time\n65535,65535\n"
+  for carbons in reverse 1..65_534 { run.add("{carbons},{carbons}\n") }
+  io.save("{folder}/gap.csv", run)
+  io.save("{folder}/whole.csv", "{run}65534,65534\n")
+
+  check(library.load_ladder("whole.csv").index_of(65_534.5) == 6_553_450, "a whole run is read")
+  check(library.load_ladder("gap.csv", allow_gaps: true).alkanes.size == 65_534, "a gap may pass")
+  _ = library.load_ladder("gap.csv") catch BadLadder.missing_alkane(65_534) { return }
+  check(false, "a gap at the very end is refused")
 }
 
 fn main() {
@@ -81,5 +98,6 @@ fn main() {
     links_lead_nowhere(top)
     writers_take_turns("{top}/shared")
     large_library_works("{top}/large")
+    longest_ladder_works("{top}/ladder")
   })
 }
