@@ -10,9 +10,13 @@ None.
 4. A rejected measurement leaves the entry unchanged.
 5. A search returns exactly the entries on the requested phase within the requested window, closest first. The window is measured to an entry's index, and not to its range.
 6. The library never reads or writes outside its granted folder.
-7. A measurement that was accepted is never lost, even if another analyst adds one at the same time or the power fails. Nothing is promised if someone deletes library.lock during a write.
+7. A measurement that was accepted is never lost unless a withdrawal names it, even if other analysts add and withdraw at the same time or the power fails. Nothing is promised if someone deletes library.lock during a write.
 8. Compound names that differ only by invisible characters, or by the kind or amount of white space where both have some, go to one entry, under one tolerance.
 9. Every phase and entry that an earlier version saved can still be read and found, under the name that it was saved with.
+10. After any adds and withdrawals, an entry's count, range and index are exactly those of its accepted measurements that haven't been withdrawn.
+11. A run counts at most once in an entry, however often it's sent. Once sending it has succeeded, its accepted measurements outlive a power cut, whatever became of earlier tries.
+12. A withdrawal happens wholly or not at all, and once it succeeds it outlives a power cut. It never makes a phase's file larger.
+13. An earlier version may refuse a phase that has runs, but never saves over it without them.
 
 ## Other rules that a user would notice
 - A ladder needs at least two alkanes, of 1 to 65,535 carbons, in any order. It's refused if one is repeated, has a negative time, or doesn't elute after the lighter ones. Any of those is the reason given, even if an alkane is missing too.
@@ -20,7 +24,12 @@ None.
 - A peak at exactly the time of the ladder's first or last alkane is inside the ladder.
 - Indices, means and a CSV's times are rounded to their last place, with a tie going to the even digit. A time is rounded from all the digits that its cell has.
 - A spread equal to the tolerance is accepted. Measurements are judged in the order that they come, so an entry's first is always accepted.
-- No measurement can be withdrawn. So if a compound's first is mistyped, as 93 for 939, every right one is rejected until someone edits the phase's file. The owner wants withdrawing to be added later.
+- A run's name is cleaned as a compound's is, and keeps its case. A blank one fails the call, even for an empty batch. Each phase has its own runs.
+- If a run already has a compound at the same index, adding it succeeds and changes nothing. At another index it's rejected with the recorded one, whatever the spread would be. A batch's earlier accepted rows count as recorded, and a rejected measurement is never recorded.
+- Measurements with no run, which include all that earlier versions saved, are unlabelled. Only their count, range and mean are known, so an entry's can only be withdrawn together.
+- A phase's runs, a run's measurements and an entry's measurements are listed in the byte order of names. A run with no measurements isn't listed.
+- Names are cleaned to list or withdraw a run, or to withdraw a compound from one. To list an entry or withdraw its unlabelled measurements, its name has to be exactly as a search gives it.
+- A withdrawal returns what it took out, and fails with `NothingMatches` if there's nothing. An entry with no measurement left is gone, but its phase stays. Rejected measurements stay out, and they and withdrawn ones are judged afresh if they're added again.
 - Compound names keep their case, since n-butylaniline isn't N-butylaniline. So "Limonene" and "limonene" are two entries, and the tolerance doesn't apply between them.
 - A phase has to be added before it's used. Adding to an unknown phase or searching one fails with `UnknownPhase`, so that a typo isn't taken for "no candidates".
 - Phase names ignore case, and keep the spelling that was added first, including its inner white space. All names lose their outer spaces, are put in Unicode's NFC form, and can't be blank. A blank name fails a whole batch, and none of it is saved.
