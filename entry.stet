@@ -19,7 +19,11 @@ pub Entry is Json
 // Why a measurement wasn't merged.
 // - `too_wide`: the entry would have had this spread, which is over the phase's tolerance.
 // - `overflow`: the entry's count or total wouldn't fit in 64 bits.
-pub type Rejection = too_wide(spread: Width, tolerance: Width) | overflow
+// - `index_differs`: its run already has the compound, at this other index.
+pub type Rejection =
+  | too_wide(spread: Width, tolerance: Width)
+  | overflow
+  | index_differs(recorded: Index)
 
 pub Rejection is Shown {
   fn text(self) -> Text {
@@ -27,6 +31,7 @@ pub Rejection is Shown {
       :too_wide(spread, tolerance) =>
         "the spread would be {spread}, and the phase's tolerance is {tolerance}"
       :overflow => "the entry's count or total would be too large to store"
+      :index_differs(recorded) => "the run already has this compound at {recorded}"
     }
   }
 }
@@ -88,6 +93,7 @@ pub spec fn is_reason(
   must_reject(before, measured, tolerance) and match reason {
     :too_wide(spread, limit) => spread.units == would_span and limit == tolerance and spread > limit
     :overflow => would_span <= tolerance.units
+    :index_differs(_) => false
   }
 }
 

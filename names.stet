@@ -9,11 +9,11 @@ const file_suffix = ".json"
 const hint_size = 40
 const hash_size = 16
 
-// A name has nothing but spaces in it, or for a compound, spaces and invisible characters.
+// A name has nothing but spaces in it, or for a compound or a run, spaces and invisible characters.
 pub data BlankName {}
 
 pub BlankName is Shown {
-  fn text(self) -> Text { "a phase or a compound needs a name" }
+  fn text(self) -> Text { "a phase, a compound or a run needs a name" }
 }
 
 // A new phase's name has a character that can't be seen. This is its first.
@@ -50,6 +50,17 @@ pub fn tidy_compound(name: Str) -> Text fails BlankName {
 
 pub spec fn is_blank_compound(name: Str) -> Bool { is_blank(as_seen(name)) }
 pub spec fn as_compound(name: Str) -> Text { as_stored(as_seen(name)) }
+
+// A run's name is cleaned as a compound's is. A measurement needn't have a run.
+pub fn tidy_run(run: Str?) -> Text? fails BlankName {
+  claim fails == is_blank_run(run)
+  claim if succeeds { result == as_run(run) }
+
+  tidy_compound(try run)
+}
+
+pub spec fn is_blank_run(run: Str?) -> Bool { run is some(name) and is_blank_compound(name) }
+pub spec fn as_run(run: Str?) -> Text? { as_compound(try run) }
 
 // Drops each invisible character, and then makes each run of white space one ordinary space.
 fn as_seen(name: Str) -> Text {

@@ -2,17 +2,28 @@
 
 import json { Json }
 import ./entry { Entry, Rejection, is_merged, is_reason, merge, must_reject }
+import ./sources { Sources, adds_up }
 import ./units { Index, Width }
 
-// `entries` has each compound's entry, by the compound's name.
+// `entries` has each compound's entry, by the compound's name. `sources` only has the compounds
+// that are in some run, so the other entries' measurements are all unlabelled.
 pub type Phase {
   pub readonly name: Text,
   pub readonly tolerance: Width,
   pub readonly entries: Map<Text, Entry>,
+  sources: Map<Text, Sources> = Map(),
 }
   claim every _, entry in @entries { entry.highest.units - entry.lowest.units <= @tolerance.units }
+  claim every compound, parts in @sources {
+    parts.runs.size > 0 and adds_up(@entries.get(compound), parts.unlabelled, parts.runs.values())
+  }
 
-pub Phase is Json { is_saved = true }
+// A phase with no runs is saved as earlier versions saved it. They refuse a file that has
+// `sources`, and so can't save over it.
+pub Phase is Json {
+  is_saved = true
+  omits_defaults = true
+}
 
 // An entry that a search found. `distance` is how far its index is from the measured one.
 pub data Candidate {
@@ -31,18 +42,43 @@ internal fn Phase.new(name: Str, tolerance: Width) -> Phase {
   Phase { name, tolerance, entries: Map() }
 }
 
-// Merges a measurement into the compound's entry, and returns that.
-internal fn Phase.add(edit self, compound: Str, measured: Index) -> Entry fails Rejection {
-  claim fails == must_reject(old @entries.get(compound), measured, @tolerance)
-  claim if fails Rejection(reason) {
-    identical(self, old self) and is_reason(@entries.get(compound), measured, @tolerance, reason)
-  }
+// The index that a run has for a compound.
+internal fn Phase.recorded(self, compound: Str, run: Str?) -> Index? {
+  (try @sources.get(compound)).runs.get(try run)
+}
 
+// The entry that a compound's unlabelled measurements would make by themselves.
+internal fn Phase.unlabelled(self, compound: Str) -> Entry? {
+  if @sources.get(compound) is some(parts) { parts.unlabelled } else { @entries.get(compound) }
+}
+
+// Merges a measurement into the compound's entry, unless its run already has it, and returns that.
+internal fn Phase.add(edit self, compound: Str, measured: Index, run: Str? = none) -> Entry
+    fails Rejection {
+  spec is_repeat = (old self).recorded(compound, run) is not none
+  claim fails == must_refuse(old self, compound, measured, run)
+  claim if fails Rejection(reason) { is_refusal(old self, compound, measured, run, reason) }
+  claim if fails or is_repeat { identical(self, old self) }
   claim if succeeds {
-    @entries.get(compound) == result and has_merged(old self, compound, measured, self)
+    @entries.get(compound) == result
+      and (is_repeat or has_merged(old self, compound, measured, run, self))
   }
 
-  merged = merge(@entries.get(compound), measured, @tolerance)
+  if @recorded(compound, run) is some(recorded) {
+    if recorded != measured { fail :index_differs(recorded) }
+    return @entries[compound]
+  }
+
+  before = @entries.get(compound)
+  merged = merge(before, measured, @tolerance)
+  if run is some(name) {
+    edit parts = @sources.get_or_insert(compound, Sources { unlabelled: before, runs: Map() })
+    parts.runs[name] = measured
+  } else if edit @sources.get(compound) is some(parts) {
+    // This can't fail, since the whole entry had room for it.
+    parts.unlabelled = merge(parts.unlabelled, measured, @tolerance)
+  }
+
   @entries[compound] = merged
   merged
 }
@@ -87,14 +123,56 @@ fn Candidate.of(compound: Str, entry: Entry, measured: Index) -> Candidate {
   }
 }
 
-// Whether `now` is `was` with this measurement merged in, and with nothing else changed.
-pub spec fn has_merged(was: Phase, compound: Str, measured: Index, now: Phase) -> Bool {
+// Whether the run has the compound at another index, or else lacks it and the entry can't take it.
+pub spec fn must_refuse(was: Phase, compound: Str, measured: Index, run: Str?) -> Bool {
+  if was.recorded(compound, run) is some(recorded) { return recorded != measured }
+  must_reject(was.entries.get(compound), measured, was.tolerance)
+}
+
+// Whether the measurement has to be refused, and `reason` says why, with the true numbers.
+pub spec fn is_refusal(
+  was: Phase,
+  compound: Str,
+  measured: Index,
+  run: Str?,
+  reason: Rejection,
+) -> Bool {
+  if was.recorded(compound, run) is some(recorded) {
+    return recorded != measured and reason == :index_differs(recorded)
+  }
+
+  is_reason(was.entries.get(compound), measured, was.tolerance, reason)
+}
+
+// Whether `now` is `was` with this measurement merged in and kept under its run, or with the
+// unlabelled ones, and with nothing else changed.
+pub spec fn has_merged(was: Phase, compound: Str, measured: Index, run: Str?, now: Phase) -> Bool {
+  now.entries.get(compound) is some(entry)
+    and is_merged(was.entries.get(compound), measured, entry)
+    and keeps_the_rest(was, compound, run, now)
+    and if run is none {
+      now.unlabelled(compound) is some(part) and is_merged(was.unlabelled(compound), measured, part)
+    } else {
+      now.recorded(compound, run) == measured
+    }
+}
+
+// Whether all that may differ is the compound's entry and its measurement in `run`, or if that's
+// none, its unlabelled ones.
+pub spec fn keeps_the_rest(was: Phase, compound: Str, run: Str?, now: Phase) -> Bool {
   now.name == was.name
     and now.tolerance == was.tolerance
-    and now.entries.get(compound) is some(entry)
-    and is_merged(was.entries.get(compound), measured, entry)
-    and every other: Text {
+    and (every other: Text {
       other == compound or now.entries.get(other) == was.entries.get(other)
+    })
+    and (every other: Text {
+      (other == compound and run is none) or now.unlabelled(other) == was.unlabelled(other)
+    })
+    and every other: Text {
+      every other_run: Text {
+        (other == compound and run == other_run)
+          or now.recorded(other, other_run) == was.recorded(other, other_run)
+      }
     }
 }
 

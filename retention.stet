@@ -167,45 +167,71 @@ pub fn Library.phase(self, name: Str) -> Phase fails UnknownPhase | io.Error | D
 
 // Merges a measurement into the compound's entry on that phase, and returns the entry once it's
 // safely on the disk. The index is checked against the entry that's in the folder now.
-pub fn Library.add(self, phase_name: Str, compound: Str, measured: Index) -> Entry
+//
+// A `run` holds one measurement of a compound. Sending that again succeeds and changes nothing, and
+// any other index is rejected.
+pub fn Library.add(self, phase_name: Str, compound: Str, measured: Index, run: Str? = none) -> Entry
     fails Rejection | UnknownPhase | BlankName | DamagedFile | io.Error uses files, tasks {
   spec key = names.as_compound(compound)
+  spec label = names.as_run(run)
+  spec is_blank = names.is_blank_compound(compound) or names.is_blank_run(run)
 
-  // It's rejected exactly when the entry that was read can't take it, and then nothing is saved.
+  // It's rejected exactly when the phase that was read can't take it, and then nothing is saved.
   claim every Library.phase(_, _) returned was {
-    (fails Rejection(_)) == entry.must_reject(was.entries.get(key), measured, was.tolerance)
+    (fails Rejection(_)) == phase.must_refuse(was, key, measured, label)
   }
 
   claim if fails Rejection(reason) {
     phase_files.save never called
       and last Library.phase returned was
-      and entry.is_reason(was.entries.get(key), measured, was.tolerance, reason)
+      and phase.is_refusal(was, key, measured, label, reason)
   }
 
   // Once it has been saved, it's never reported as a failure.
   claim if phase_files.save returned _ { succeeds }
 
   // Any other failure is for a blank name, or is passed on from the lock, the read or the save.
-  claim (fails BlankName) == names.is_blank_compound(compound)
-  claim if fails and not names.is_blank_compound(compound) { lock.hold failed _ }
+  claim (fails BlankName) == is_blank
+  claim if fails and not is_blank { lock.hold failed _ }
 
+  // It only succeeds if the measurement is then safely in the folder.
   claim if succeeds {
-    last phase_files.save(_, saved) returned _ and saved.entries.get(key) == result
+    (last phase_files.save(_, saved) returned _ and saved.entries.get(key) == result)
+      or (last Library.phase returned was
+        and was.recorded(key, label) == measured
+        and was.entries.get(key) == result
+        and phase_files.sync(_, was.name) returned _)
   }
 
-  claim never uses files except [lock.hold, phase_files.load, phase_files.save]
+  claim never uses files except [lock.hold, phase_files.load, phase_files.save, phase_files.sync]
   claim before Library.phase(_, name) { name == phase_name and lock.is_held() }
   claim before phase_files.save(_, now) {
-    lock.is_held() and last Library.phase returned was and phase.has_merged(was, key, measured, now)
+    lock.is_held()
+      and last Library.phase returned was
+      and was.recorded(key, label) is none
+      and phase.has_merged(was, key, measured, label, now)
   }
 
   tidy_name = names.tidy_compound(compound)
+  tidy_run = names.tidy_run(run)
   lock.hold(@folder, @max_wait, () => {
-    claim succeeds or fails Rejection(_) or Library.phase failed _ or phase_files.save failed _
+    claim succeeds
+      or fails Rejection(_)
+      or Library.phase failed _
+      or phase_files.save failed _
+      or phase_files.sync failed _
 
     var current = @phase(phase_name)
-    merged = current.add(tidy_name, measured)
-    phase_files.save(@folder, current)
+    is_repeat = current.recorded(tidy_name, tidy_run) is not none
+    merged = current.add(tidy_name, measured, tidy_run)
+
+    // The call that recorded a repeat may have failed before it was safely on the disk.
+    if is_repeat {
+      phase_files.sync(@folder, current.name)
+    } else {
+      phase_files.save(@folder, current)
+    }
+
     merged
   })
 }
@@ -287,7 +313,7 @@ fn offer(edit current: Phase, measurement: Measurement) -> Outcome fails BlankNa
   claim if fails or result is :rejected(_) { identical(current, old current) }
   claim if succeeds and result is :merged(merged) {
     current.entries.get(key) == merged
-      and phase.has_merged(old current, key, measurement.index, current)
+      and phase.has_merged(old current, key, measurement.index, none, current)
   }
 
   tidy_name = names.tidy_compound(measurement.compound)

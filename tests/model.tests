@@ -33,7 +33,12 @@ data Accepted { column: Column, compound: Text, value: Int }
 
 // An entry's index, lowest, highest and count.
 type Summary = (Int, Int, Int, Int)
-type Answer = merged(Summary) | too_wide(spread: Int, tolerance: Int) | overflow
+
+type Answer =
+  | merged(Summary)
+  | too_wide(spread: Int, tolerance: Int)
+  | overflow
+  | index_differs(Int)
 
 // A candidate's distance, compound, spread and entry.
 type Row = (Int, Text, Int, Summary)
@@ -89,6 +94,7 @@ fn answer_of(outcome: Outcome) -> Answer {
       :merged((entry.index().units, entry.lowest.units, entry.highest.units, entry.count))
     :rejected(:too_wide(spread, tolerance)) => :too_wide(spread.units, tolerance.units)
     :rejected(:overflow) => :overflow
+    :rejected(:index_differs(recorded)) => :index_differs(recorded.units)
   }
 }
 

@@ -257,3 +257,15 @@ test "a change that succeeds outlives a power cut, whatever became of an earlier
   Disk.restart(Sim.below(9))
   expect all_phases() == seen
 }
+
+test "a measurement in a run counts once and outlives a power cut, whatever became of a first try" {
+  library = open()
+  library.add_phase("DB-5", 10)
+  simulate(() => sim.with_crashes(() => {
+    _ = library.add("DB-5", "limonene", 1030, run: "A") catch io.Error(_) {}
+  }))
+
+  expect library.add("DB-5", "limonene", 1030, run: "A").count == 1
+  Disk.restart(each(0..9))
+  expect open().phase("DB-5").entries["limonene"].count == 1
+}

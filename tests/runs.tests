@@ -1,0 +1,121 @@
+// Measurements are added with the name of their run.
+
+import grants { fake_folder }
+import retention { BlankName, DamagedFile, Index, Library, Rejection }
+import system { FakeDisk }
+
+with Fs, Disk, FileInfo, FileControl = FakeDisk.new()
+
+const db5_file = "phase-db-5-d464e65579eedece.json"
+
+fn new_library() -> Library {
+  library = Library.open(fake_folder())
+  library.add_phase("DB-5", 10)
+  library
+}
+
+fn saved_text() -> Text { Fs.files[db5_file].utf8_lossy() }
+
+test "a run counts once, however its name is typed" {
+  library = new_library()
+  first = library.add("DB-5", "limonene", 1030, run: "day 1")
+  before = copy Fs.files
+  expect library.add("DB-5", "limonene", 1030, run: each("day 1", " day\u{a0} 1\u{200b}")) == first
+  expect Fs.files == before
+  expect library.add("DB-5", "limonene", 1030, run: "Day 1").count == 2
+}
+
+test "a run's second index for a compound is rejected, whatever the spread would be" {
+  library = new_library()
+  _ = library.add("DB-5", "limonene", 1030, run: "A")
+  before = copy Fs.files
+  expect library.add(
+    "DB-5",
+    "limonene",
+    each(1030.01, 1090),
+    run: "A",
+  ) fails Rejection.index_differs(1030)
+  expect Fs.files == before
+  expect "{Rejection.index_differs(1030)}" == "the run already has this compound at 1030.00"
+}
+
+test "a measurement is judged against all of the entry's, and a rejected one isn't recorded" {
+  library = new_library()
+  _ = library.add("DB-5", "limonene", 1028)
+  _ = library.add("DB-5", "limonene", 1036, run: "A")
+  expect library.add("DB-5", "limonene", 1039, run: "B") fails Rejection.too_wide(11, 10)
+  expect library.add("DB-5", "limonene", 1025) fails Rejection.too_wide(11, 10)
+  expect library.add("DB-5", "limonene", 1030, run: "B").count == 3
+  expect library.add("DB-5", "limonene", 1028).count == 4
+}
+
+test "each phase has its own runs" {
+  library = new_library()
+  library.add_phase("DB-WAX", 10)
+  _ = library.add("DB-5", "limonene", 1030, run: "A")
+  expect library.add("DB-WAX", "limonene", 1200, run: "A").index() == 1200
+}
+
+test "a blank run isn't taken for no run" {
+  library = new_library()
+  before = copy Fs.files
+  expect library.add("DB-5", "limonene", 1030, run: each("", " ", "\u{200b}")) fails BlankName {}
+  expect Fs.files == before
+}
+
+// This is byte for byte what the version before runs saved for 1028, 1030 and 1033.
+const without_runs = """
+  \{
+    "name": "DB-5",
+    "tolerance": 10.00,
+    "entries": \{
+      "limonene": \{
+        "count": 3,
+        "lowest": 1028.00,
+        "highest": 1033.00,
+        "total": 3091.00
+      }
+    }
+  }
+
+  """
+
+test "a phase with no runs is saved as it was before there were any" {
+  library = new_library()
+  indices: List<Index> = [1028, 1030, 1033]
+  for index in indices { _ = library.add("DB-5", "limonene", index) }
+  expect saved_text() == without_runs
+}
+
+const with_runs = `
+  {"name": "DB-5", "tolerance": 10.00,
+   "entries": {"limonene": {"count": 4, "lowest": 1028.00, "highest": 1036.00, "total": 4127.00}},
+   "sources": {"limonene": {
+     "unlabelled": {"count": 2, "lowest": 1028.00, "highest": 1033.00, "total": 2061.00},
+     "runs": {"A": 1036.00, "B": 1030.00}}}}
+  `
+
+test "a saved phase's runs are read back" {
+  Fs.write_file(db5_file, with_runs)
+  expect new_library().add("DB-5", "limonene", 1031, run: "B") fails Rejection.index_differs(1030)
+}
+
+test "a file is damaged if an entry isn't what its measurements make it" {
+  damaged = each(
+    with_runs.replace(`"count": 4`, `"count": 5`),
+    with_runs.replace("4127.00", "4127.01"),
+    with_runs.replace(`"highest": 1036.00`, `"highest": 1037.00`),
+    with_runs.replace(`"highest": 1036.00`, `"highest": 1035.00`),
+    with_runs.replace(`4, "lowest": 1028.00`, `4, "lowest": 1027.00`),
+    with_runs.replace(`4, "lowest": 1028.00`, `4, "lowest": 1029.00`),
+    with_runs.replace(`"sources": {"limonene"`, `"sources": {"linalool"`),
+    with_runs.replace(`"B"`, `"A"`),
+    with_runs.replace(`"B": 1030.00`, `"B": 92233720368547758.07`),
+    with_runs.replace(`"runs"`, `"note": "", "runs"`),
+  )
+
+  Fs.write_file(db5_file, damaged)
+  library = Library.open(fake_folder())
+  expect library.add("DB-5", "linalool", 1099, run: "A") fails DamagedFile { .. }
+  expect saved_text() == damaged
+}
