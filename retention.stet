@@ -42,8 +42,9 @@ pub type DamagedFile = phase_files.DamagedFile
 
 pub data Measurement { compound: Text, index: Index }
 
-// What became of one measurement in a batch.
-pub type Outcome = merged(Entry) | rejected(Rejection)
+// What became of one measurement in a batch. It's `already_recorded` if its run has the compound at
+// the same index, and then the entry is unchanged.
+pub type Outcome = merged(Entry) | rejected(Rejection) | already_recorded(Entry)
 
 // The library has no phase with this name.
 pub data UnknownPhase { name: Text }
@@ -238,87 +239,119 @@ pub fn Library.add(self, phase_name: Str, compound: Str, measured: Index, run: S
 
 // Adds measurements in order as `add` would, and returns an outcome for each. One that's rejected
 // doesn't stop the others. They're saved together, which is far quicker than one at a time.
-pub fn Library.add_all(self, phase_name: Str, measurements: [Measurement]) -> List<Outcome>
-    fails UnknownPhase | BlankName | DamagedFile | io.Error uses files, tasks {
-  claim never uses files except [lock.hold, phase_files.load, phase_files.save]
+pub fn Library.add_all(
+  self,
+  phase_name: Str,
+  measurements: [Measurement],
+  run: Str? = none,
+) -> List<Outcome> fails UnknownPhase | BlankName | DamagedFile | io.Error uses files, tasks {
+  spec label = names.as_run(run)
+  claim never uses files except [lock.hold, phase_files.load, phase_files.save, phase_files.sync]
   claim before Library.phase(_, name) { name == phase_name and lock.is_held() }
   claim if succeeds {
-    last Library.phase returned was and are_outcomes(was, measurements, result)
+    last Library.phase returned was and are_outcomes(was, measurements, label, result)
   }
 
-  // The whole batch is saved at once, unless all of it was rejected.
+  // The whole batch is saved at once, unless none of it was merged.
   claim phase_files.save.calls.size <= 1
   claim if succeeds {
     if result.any(outcome => outcome is :merged(_)) {
       last Library.phase returned was
         and last phase_files.save(_, now) returned _
-        and has_merged_all(was, measurements, result, now)
+        and has_merged_all(was, measurements, label, result, now)
     } else {
       phase_files.save never called
     }
   }
 
+  // What's already recorded is safely in the folder too.
+  claim if succeeds and result.any(outcome => outcome is :already_recorded(_)) {
+    phase_files.save returned _
+      or (last Library.phase returned was and phase_files.sync(_, was.name) returned _)
+  }
+
   claim before phase_files.save(_, now) {
     lock.is_held()
       and last Library.phase returned was
-      and last offer_all(_, _) returned outcomes
-      and are_outcomes(was, measurements, outcomes)
-      and has_merged_all(was, measurements, outcomes, now)
+      and last offer_all(_, _, _) returned outcomes
+      and are_outcomes(was, measurements, label, outcomes)
+      and has_merged_all(was, measurements, label, outcomes, now)
   }
 
   // Once it has been saved, it's never reported as a failure.
   claim if phase_files.save returned _ { succeeds }
 
   // It only fails for a blank name, or with a failure of the lock, the read or the save.
-  claim if has_blank_name(measurements) { fails and phase_files.save never called }
-  claim if fails { lock.hold failed _ }
+  claim if has_blank_name(measurements) or names.is_blank_run(run) {
+    fails and phase_files.save never called
+  }
 
+  claim if fails and not names.is_blank_run(run) { lock.hold failed _ }
+
+  tidy_run = names.tidy_run(run)
   lock.hold(@folder, @max_wait, () => {
     claim if fails {
-      has_blank_name(measurements) or Library.phase failed _ or phase_files.save failed _
+      has_blank_name(measurements)
+        or Library.phase failed _
+        or phase_files.save failed _
+        or phase_files.sync failed _
     }
 
     var current = @phase(phase_name)
-    outcomes = offer_all(edit current, measurements)
-    if outcomes.any(outcome => outcome is :merged(_)) { phase_files.save(@folder, current) }
+    outcomes = offer_all(edit current, measurements, tidy_run)
+    if outcomes.any(outcome => outcome is :merged(_)) {
+      phase_files.save(@folder, current)
+    } else if outcomes.any(outcome => outcome is :already_recorded(_)) {
+      phase_files.sync(@folder, current.name)
+    }
+
     outcomes
   })
 }
 
-fn offer_all(edit current: Phase, batch: [Measurement]) -> List<Outcome> fails BlankName {
+fn offer_all(edit current: Phase, batch: [Measurement], run: Str?) -> List<Outcome>
+    fails BlankName {
   claim fails == has_blank_name(batch)
   claim if succeeds {
-    are_outcomes(old current, batch, result) and has_merged_all(old current, batch, result, current)
+    are_outcomes(old current, batch, run, result)
+      and has_merged_all(old current, batch, run, result, current)
   }
 
   var outcomes = List<Outcome>()
   for at, measurement in batch {
     // The outcomes and the phase are right for the part of the batch that's done.
-    invariant are_outcomes(old current, batch[..at], outcomes)
-    invariant has_merged_all(old current, batch[..at], outcomes, current)
+    invariant are_outcomes(old current, batch[..at], run, outcomes)
+    invariant has_merged_all(old current, batch[..at], run, outcomes, current)
 
-    outcomes.push(offer(edit current, measurement))
+    outcomes.push(offer(edit current, measurement, run))
   }
 
   outcomes
 }
 
-fn offer(edit current: Phase, measurement: Measurement) -> Outcome fails BlankName {
+fn offer(edit current: Phase, measurement: Measurement, run: Str?) -> Outcome fails BlankName {
   spec key = names.as_compound(measurement.compound)
   claim fails == names.is_blank_compound(measurement.compound)
   claim if succeeds {
-    is_outcome((old current).entries.get(key), measurement.index, current.tolerance, result)
+    is_outcome(
+      (old current).entries.get(key),
+      (old current).recorded(key, run),
+      measurement.index,
+      current.tolerance,
+      result,
+    )
   }
 
-  claim if fails or result is :rejected(_) { identical(current, old current) }
+  claim if fails or result is not :merged(_) { identical(current, old current) }
   claim if succeeds and result is :merged(merged) {
     current.entries.get(key) == merged
-      and phase.has_merged(old current, key, measurement.index, none, current)
+      and phase.has_merged(old current, key, measurement.index, run, current)
   }
 
   tidy_name = names.tidy_compound(measurement.compound)
-  merged = current.add(tidy_name, measurement.index) catch reason { return :rejected(reason) }
-  :merged(merged)
+  is_repeat = current.recorded(tidy_name, run) is not none
+  after = current.add(tidy_name, measurement.index, run) catch reason { return :rejected(reason) }
+  if is_repeat { :already_recorded(after) } else { :merged(after) }
 }
 
 // Returns the entries on that phase whose index is at most `window` from `measured`, closest first.
@@ -350,28 +383,60 @@ spec fn has_blank_name(batch: [Measurement]) -> Bool {
   any measurement in batch { names.is_blank_compound(measurement.compound) }
 }
 
-// Whether `outcome` is what has to become of a measurement that meets the entry `before`.
-spec fn is_outcome(before: Entry?, measured: Index, tolerance: Width, outcome: Outcome) -> Bool {
+// Whether `outcome` is what has to become of a measurement that meets the entry `before`, when its
+// run has `recorded` for the compound.
+spec fn is_outcome(
+  before: Entry?,
+  recorded: Index?,
+  measured: Index,
+  tolerance: Width,
+  outcome: Outcome,
+) -> Bool {
   match outcome {
-    :merged(after) => not entry.must_reject(before, measured, tolerance)
+    :merged(after) => recorded is none
+      and not entry.must_reject(before, measured, tolerance)
       and entry.is_merged(before, measured, after)
-    :rejected(reason) => entry.is_reason(before, measured, tolerance, reason)
+    :already_recorded(after) => recorded == measured and before == after
+    :rejected(:index_differs(index)) => recorded == index and index != measured
+    :rejected(reason) => recorded is none and entry.is_reason(before, measured, tolerance, reason)
   }
 }
 
-// Whether each measurement has the right outcome for the entry that those before it left.
-spec fn are_outcomes(was: Phase, batch: [Measurement], outcomes: [Outcome]) -> Bool {
+// Whether each measurement has the right outcome for the entry and run that those before it left.
+spec fn are_outcomes(was: Phase, batch: [Measurement], run: Str?, outcomes: [Outcome]) -> Bool {
   outcomes.size == batch.size and every at in 0..batch.size {
-    before = entry_after(was, batch[..at], outcomes[..at], names.as_compound(batch[at].compound))
-    is_outcome(before, batch[at].index, was.tolerance, outcomes[at])
+    compound = names.as_compound(batch[at].compound)
+    before = entry_after(was, batch[..at], outcomes[..at], compound)
+    recorded = recorded_after(was, batch[..at], run, outcomes[..at], compound)
+    is_outcome(before, recorded, batch[at].index, was.tolerance, outcomes[at])
   }
 }
 
-// Whether `now` is `was` with the entries that the batch merged, and with nothing else changed.
-spec fn has_merged_all(was: Phase, batch: [Measurement], outcomes: [Outcome], now: Phase) -> Bool {
-  now.name == was.name and now.tolerance == was.tolerance and every compound: Text {
-    now.entries.get(compound) == entry_after(was, batch, outcomes, compound)
-  }
+// Whether `now` is `was` with the measurements that the batch merged, and with nothing else
+// changed.
+spec fn has_merged_all(
+  was: Phase,
+  batch: [Measurement],
+  run: Str?,
+  outcomes: [Outcome],
+  now: Phase,
+) -> Bool {
+  now.name == was.name
+    and now.tolerance == was.tolerance
+    and (every compound: Text {
+      now.entries.get(compound) == entry_after(was, batch, outcomes, compound)
+    })
+    and (every compound: Text {
+      now.recorded(compound, run) == recorded_after(was, batch, run, outcomes, compound)
+    })
+    and (every compound: Text {
+      run is none or now.unlabelled(compound) == was.unlabelled(compound)
+    })
+    and every compound: Text {
+      every other: Text {
+        run == other or now.recorded(compound, other) == was.recorded(compound, other)
+      }
+    }
 }
 
 // The entry in the compound's last `:merged` outcome, or else the one that it had in `was`.
@@ -388,4 +453,22 @@ spec fn entry_after(
   }
 
   entry_after(was, batch[..end], outcomes[..end], compound)
+}
+
+// The index of the compound's `:merged` measurement, or else the one that the run had in `was`.
+spec fn recorded_after(
+  was: Phase,
+  batch: [Measurement],
+  run: Str?,
+  outcomes: [Outcome],
+  compound: Str,
+) -> Index? {
+  if run is none { return none }
+  if batch.size == 0 or outcomes.size != batch.size { return was.recorded(compound, run) }
+  end = batch.size - 1
+  if outcomes[end] is :merged(_) and names.as_compound(batch[end].compound) == compound {
+    return batch[end].index
+  }
+
+  recorded_after(was, batch[..end], run, outcomes[..end], compound)
 }

@@ -1,7 +1,7 @@
 // Compares the library with a plain list of the accepted measurements, written from SPEC.md.
 
 import grants { fake_folder }
-import retention { Index, IndexUnits, Library, Measurement, Outcome, Rejection }
+import retention { Entry, Index, IndexUnits, Library, Measurement, Outcome, Rejection }
 import system { FakeDisk }
 
 with Fs, Disk, FileInfo, FileControl = FakeDisk.new()
@@ -39,6 +39,7 @@ type Answer =
   | too_wide(spread: Int, tolerance: Int)
   | overflow
   | index_differs(Int)
+  | already_recorded(Summary)
 
 // A candidate's distance, compound, spread and entry.
 type Row = (Int, Text, Int, Summary)
@@ -88,10 +89,14 @@ fn model_search(accepted: [Accepted], column: Column, measured: Int, window: Int
 
 fn hundredths(value: Int) -> Index { Index(IndexUnits.units(value)) }
 
+fn real_summary(entry: Entry) -> Summary {
+  (entry.index().units, entry.lowest.units, entry.highest.units, entry.count)
+}
+
 fn answer_of(outcome: Outcome) -> Answer {
   match outcome {
-    :merged(entry) =>
-      :merged((entry.index().units, entry.lowest.units, entry.highest.units, entry.count))
+    :merged(entry) => :merged(real_summary(entry))
+    :already_recorded(entry) => :already_recorded(real_summary(entry))
     :rejected(:too_wide(spread, tolerance)) => :too_wide(spread.units, tolerance.units)
     :rejected(:overflow) => :overflow
     :rejected(:index_differs(recorded)) => :index_differs(recorded.units)

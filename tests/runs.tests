@@ -1,7 +1,7 @@
 // Measurements are added with the name of their run.
 
 import grants { fake_folder }
-import retention { BlankName, DamagedFile, Index, Library, Rejection }
+import retention { BlankName, DamagedFile, Index, Library, Measurement, Rejection }
 import system { FakeDisk }
 
 with Fs, Disk, FileInfo, FileControl = FakeDisk.new()
@@ -60,6 +60,44 @@ test "a blank run isn't taken for no run" {
   library = new_library()
   before = copy Fs.files
   expect library.add("DB-5", "limonene", 1030, run: each("", " ", "\u{200b}")) fails BlankName {}
+  expect Fs.files == before
+}
+
+fn batch_of(peaks: [(Str, Index)]) -> List<Measurement> {
+  peaks.map(((compound, index)) => Measurement { compound, index })
+}
+
+test "a batch that's sent twice counts once" {
+  library = new_library()
+  batch = batch_of([("limonene", 1030), ("limonene", 1030), ("limonene", 1090), ("linalool", 1099)])
+  expect library.add_all("DB-5", batch, run: "A")
+      is [:merged(first), :already_recorded(again), :rejected(:index_differs(1030)), :merged(_)]
+    and again == first
+
+  expect library.add_all("DB-5", batch, run: " A\u{200b}") is [
+    :already_recorded(_),
+    :already_recorded(_),
+    :rejected(:index_differs(1030)),
+    :already_recorded(_),
+  ]
+
+  expect library.search("DB-5", 1030, 100).map(one => one.count) == [1, 1]
+  expect library.add("DB-5", "limonene", 1030, run: "a").count == 2
+  expect library.add("DB-5", "limonene", 1030, run: "\u{200b}") fails BlankName {}
+}
+
+test "a batch's rejected row doesn't count as recorded" {
+  library = new_library()
+  _ = library.add("DB-5", "limonene", 1030)
+  expect library.add_all("DB-5", batch_of([("limonene", 1090), ("limonene", 1032)]), run: "A")
+    is [:rejected(:too_wide(60, 10)), :merged(_)]
+}
+
+test "a blank run fails a whole batch, even an empty one" {
+  library = new_library()
+  before = copy Fs.files
+  batch = each(batch_of([]), batch_of([("limonene", 1030)]))
+  expect library.add_all("DB-5", batch, run: " \u{200b}") fails BlankName {}
   expect Fs.files == before
 }
 

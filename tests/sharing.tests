@@ -269,3 +269,34 @@ test "a measurement in a run counts once and outlives a power cut, whatever beca
   Disk.restart(each(0..9))
   expect open().phase("DB-5").entries["limonene"].count == 1
 }
+
+test "a batch in a run counts once and outlives a power cut, whatever became of a first try" {
+  library = open()
+  library.add_phase("DB-5", 10)
+  simulate(() => sim.with_crashes(() => {
+    _ = library.add_all("DB-5", both_terpenes, run: "A") catch io.Error(_) {}
+  }))
+
+  _ = library.add_all("DB-5", both_terpenes, run: "A")
+  Disk.restart(Sim.below(9))
+  expect open().search("DB-5", 1030, 100).map(one => (one.index, one.count))
+    == [(1032, 1), (1099, 1)]
+}
+
+test "a run that was recorded by a try that failed outlives a power cut once it's sent again" {
+  library = open()
+  library.add_phase("DB-5", 10)
+  simulate(replay: "error(Disk.sync_yielding, 2, failed(other))", () => {
+    expect library.add_all("DB-5", both_terpenes, run: "A") fails io.Error { reason: :other, .. }
+  })
+
+  if each(true, false) {
+    expect library.add_all("DB-5", both_terpenes, run: "A")
+      is [:already_recorded(_), :already_recorded(_)]
+  } else {
+    expect library.add("DB-5", "limonene", 1032, run: "A").count == 1
+  }
+
+  Disk.restart(each(0..9))
+  expect open().search("DB-5", 1030, 100).map(one => one.count) == [1, 1]
+}
