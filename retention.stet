@@ -35,12 +35,14 @@ pub type Entry = entry.Entry
 pub type Rejection = entry.Rejection
 pub type Phase = phase.Phase
 pub type Candidate = phase.Candidate
+pub type Measurement = phase.Measurement
+pub type RunCount = phase.RunCount
+pub type Labelled = phase.Labelled
+pub type Breakdown = phase.Breakdown
 
 pub type BlankName = names.BlankName
 pub type InvisibleCharacter = names.InvisibleCharacter
 pub type DamagedFile = phase_files.DamagedFile
-
-pub data Measurement { compound: Text, index: Index }
 
 // What became of one measurement in a batch. It's `already_recorded` if its run has the compound at
 // the same index, and then the entry is unchanged.
@@ -151,7 +153,8 @@ pub fn Library.phase_names(self) -> List<Text> fails io.Error | DamagedFile uses
   phase_files.list(@folder.readable)
 }
 
-// Returns a phase as it is now, to list its entries or to search it many times with one read.
+// Returns a phase as it is now, to list its entries and runs, or to search it many times with one
+// read.
 pub fn Library.phase(self, name: Str) -> Phase fails UnknownPhase | io.Error | DamagedFile
     uses files.read {
   claim never uses files except [phase_files.load]

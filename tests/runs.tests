@@ -1,7 +1,9 @@
-// Measurements are added with the name of their run.
+// Measurements are added with the name of their run, and listed by it.
 
 import grants { fake_folder }
-import retention { BlankName, DamagedFile, Index, Library, Measurement, Rejection }
+import retention {
+  BlankName, Breakdown, DamagedFile, Index, Labelled, Library, Measurement, Rejection,
+}
 import system { FakeDisk }
 
 with Fs, Disk, FileInfo, FileControl = FakeDisk.new()
@@ -156,4 +158,50 @@ test "a file is damaged if an entry isn't what its measurements make it" {
   library = Library.open(fake_folder())
   expect library.add("DB-5", "linalool", 1099, run: "A") fails DamagedFile { .. }
   expect saved_text() == damaged
+}
+
+fn runs_of(library: Library) -> List<(Text, Int)> {
+  library.phase("DB-5").runs().map(run => (run.name, run.count))
+}
+
+test "runs and their measurements are listed in the byte order of names" {
+  library = new_library()
+  expect runs_of(library) == []
+  _ = library.add("DB-5", "limonene", 1031, run: "a")
+  _ = library.add("DB-5", "limonene", 1032, run: "R2")
+  peaks = batch_of([("α-pinene", 939), ("limonene", 1030), ("Z-ocimene", 1037)])
+  _ = library.add_all("DB-5", peaks, run: "R10")
+  _ = library.add_all("DB-5", batch_of([("limonene", 1090)]), run: "all rejected")
+
+  phase = library.phase("DB-5")
+  expect runs_of(library) == [("R10", 3), ("R2", 1), ("a", 1)]
+  expect phase.measurements_in(each("R10", " R\u{200b}10")) == peaks.reversed()
+  expect phase.measurements_of("limonene") is some(found)
+    and found.labelled.map(one => (one.run, one.index))
+      == [("R10", 1030), ("R2", 1032), ("a", 1031)]
+    and found.unlabelled is none
+}
+
+test "an entry's unlabelled measurements are listed apart from those in runs" {
+  Fs.write_file(db5_file, without_runs)
+  library = new_library()
+  saved = library.phase("DB-5").entries["limonene"]
+  expect library.phase("DB-5").measurements_of("limonene")
+    == Breakdown { labelled: [], unlabelled: saved }
+
+  _ = library.add("DB-5", "limonene", 1036, run: "A")
+  _ = library.add("DB-5", "limonene", 1027)
+  expect library.phase("DB-5").measurements_of("limonene") is some(found)
+    and found.labelled == [Labelled { run: "A", index: 1036 }]
+    and found.unlabelled is some(part)
+    and (part.count, part.lowest, part.highest, part.index()) == (4, 1027, 1033, 1029.5)
+}
+
+test "a run or an entry that isn't there has nothing to list" {
+  library = new_library()
+  _ = library.add("DB-5", "limonene", 1030, run: "A")
+  phase = library.phase("DB-5")
+  expect phase.measurements_in("a") == []
+  expect phase.measurements_in("\u{200b}") fails BlankName {}
+  expect phase.measurements_of(each("linalool", "limonene\u{200b}", "")) is none
 }
