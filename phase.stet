@@ -95,6 +95,32 @@ internal fn Phase.add(edit self, compound: Str, measured: Index, run: Str? = non
   merged
 }
 
+// Takes out a compound's measurement in a run, and returns it, or none if there isn't one.
+internal fn Phase.withdraw(edit self, compound: Str, run: Str) -> Measurement? {
+  claim result?.index == (old self).recorded(compound, run)
+  claim if result is some(taken) {
+    taken.compound == compound and has_withdrawn(old self, compound, run, self)
+  }
+
+  index = try @recorded(compound, run)
+  @remove(compound, run)
+  Measurement { compound, index }
+}
+
+// Removes the compound's measurement in `run`, or if that's none, its unlabelled ones. The entry
+// is made again from what's left, since a range can't be narrowed without its measurements.
+fn Phase.remove(edit self, compound: Str, run: Str?) {
+  claim has_withdrawn(old self, compound, run, self)
+
+  var parts = @sources.swap_remove(compound)
+    else Sources { unlabelled: @entries.get(compound), runs: Map() }
+
+  if run is some(name) { parts.runs.swap_remove(name) } else { parts.unlabelled = none }
+  remaining = parts.entry(@tolerance) catch _ { never }
+  if remaining is some(entry) { @entries[compound] = entry } else { @entries.swap_remove(compound) }
+  if parts.runs.size > 0 { @sources[compound] = parts }
+}
+
 // Returns the entries whose index is at most `window` from `measured`, closest first. Those at the
 // same distance are in order of name.
 pub fn Phase.search(self, measured: Index, window: Width) -> List<Candidate> {
@@ -230,6 +256,17 @@ pub spec fn has_merged(was: Phase, compound: Str, measured: Index, run: Str?, no
       now.unlabelled(compound) is some(part) and is_merged(was.unlabelled(compound), measured, part)
     } else {
       now.recorded(compound, run) == measured
+    }
+}
+
+// Whether `now` is `was` without the compound's measurement in `run`, or if that's none, without
+// its unlabelled ones. Phase's own claim says that the entry is what the others make it.
+pub spec fn has_withdrawn(was: Phase, compound: Str, run: Str?, now: Phase) -> Bool {
+  keeps_the_rest(was, compound, run, now)
+    and if run is none {
+      now.unlabelled(compound) is none
+    } else {
+      now.recorded(compound, run) is none
     }
 }
 

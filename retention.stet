@@ -18,7 +18,12 @@ import ./phase_files
 import ./units
 
 // A phase's file is only written by the calls whose claims say what they save.
-claim never uses phase_files.save except [Library.add_phase, Library.add, Library.add_all]
+claim never uses phase_files.save except [
+  Library.add_phase,
+  Library.add,
+  Library.add_all,
+  Library.withdraw,
+]
 
 pub type Time = units.Time
 pub type IndexUnits = units.IndexUnits
@@ -53,6 +58,13 @@ pub data UnknownPhase { name: Text }
 
 pub UnknownPhase is Shown {
   fn text(self) -> Text { "the library has no phase called {@name}" }
+}
+
+// The phase has no measurement that a withdrawal names.
+pub data NothingMatches {}
+
+pub NothingMatches is Shown {
+  fn text(self) -> Text { "the phase has no such measurement to withdraw" }
 }
 
 // The phase is already in the library, with this other tolerance.
@@ -355,6 +367,66 @@ fn offer(edit current: Phase, measurement: Measurement, run: Str?) -> Outcome fa
   is_repeat = current.recorded(tidy_name, run) is not none
   after = current.add(tidy_name, measurement.index, run) catch reason { return :rejected(reason) }
   if is_repeat { :already_recorded(after) } else { :merged(after) }
+}
+
+// Takes a compound's measurement out of a run, and returns it once that's safely on the disk. Both
+// names are cleaned as when adding.
+pub fn Library.withdraw(self, phase_name: Str, compound: Str, run: Str) -> Measurement
+    fails NothingMatches | UnknownPhase | BlankName | DamagedFile | io.Error uses files, tasks {
+  spec key = names.as_compound(compound)
+  spec label = names.as_compound(run)
+  spec is_blank = names.is_blank_compound(compound) or names.is_blank_compound(run)
+  claim (fails BlankName) == is_blank
+  claim if fails and not is_blank { Library.take_out failed _ }
+  claim if fails NothingMatches(_) {
+    last Library.phase returned was and was.recorded(key, label) is none
+  }
+
+  claim if succeeds {
+    last Library.phase returned was
+      and result.compound == key
+      and was.recorded(key, label) == result.index
+  }
+
+  claim before Library.phase(_, name) { name == phase_name }
+  claim before phase_files.save(_, now) {
+    last Library.phase returned was and phase.has_withdrawn(was, key, label, now)
+  }
+
+  tidy_name = names.tidy_compound(compound)
+  tidy_run = names.tidy_compound(run)
+  @take_out(phase_name, current => current.withdraw(tidy_name, tidy_run))
+}
+
+// Saves the phase as `withdraw` leaves it, and returns what that took out.
+fn Library.take_out<T: Owned>(self, phase_name: Str, withdraw: pure fn(edit Phase) -> T?) -> T
+    fails NothingMatches | UnknownPhase | DamagedFile | io.Error {
+  claim never uses files except [lock.hold, phase_files.load, phase_files.save, phase_files.sync]
+  claim before Library.phase(_, _) { lock.is_held() }
+  claim before phase_files.save(_, _) { lock.is_held() }
+
+  // It's saved all at once, and succeeds exactly if that does.
+  claim phase_files.save.calls.size <= 1
+  claim succeeds == (phase_files.save returned _)
+  claim if fails { lock.hold failed _ }
+
+  lock.hold(@folder, @max_wait, () => {
+    claim succeeds
+      or fails NothingMatches
+      or Library.phase failed _
+      or phase_files.save failed _
+      or phase_files.sync failed _
+
+    var current = @phase(phase_name)
+    taken = withdraw(edit current) else {
+      // An earlier try may have taken it out, and then failed before that was safely on the disk.
+      phase_files.sync(@folder, current.name)
+      fail NothingMatches {}
+    }
+
+    phase_files.save(@folder, current)
+    taken
+  })
 }
 
 // Returns the entries on that phase whose index is at most `window` from `measured`, closest first.

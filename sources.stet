@@ -1,14 +1,30 @@
 // Which runs an entry's measurements came from, so that any of them can be taken out again.
 
 import json { Json }
-import ./entry { Entry }
-import ./units { Index }
+import ./entry { Entry, Rejection, merge }
+import ./units { Index, Width }
 
 // `runs` has each run's one measurement, by the run's name. `unlabelled` stands for all those that
 // were added with no run.
 pub data Sources { unlabelled: Entry?, runs: Map<Text, Index> }
 
 pub Sources is Json
+
+// Returns the entry that these measurements make, or none if there aren't any. It can't fail if
+// they're all from one entry that kept to the tolerance.
+pub fn Sources.entry(self, tolerance: Width) -> Entry? fails Rejection {
+  claim if succeeds { adds_up(result, @unlabelled, @runs.values()) }
+
+  labelled = @runs.values()
+  var whole = @unlabelled
+  for at, measured in labelled {
+    invariant adds_up(whole, @unlabelled, labelled[..at])
+
+    whole = merge(whole, measured, tolerance)
+  }
+
+  whole
+}
 
 // Whether `whole` has the count, total, lowest and highest of `unlabelled` and `labelled` together.
 pub spec fn adds_up(whole: Entry?, unlabelled: Entry?, labelled: [Index]) -> Bool {
