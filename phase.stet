@@ -107,6 +107,35 @@ internal fn Phase.withdraw(edit self, compound: Str, run: Str) -> Measurement? {
   Measurement { compound, index }
 }
 
+// Takes out all of a run's measurements, and returns them, or none if it hasn't any.
+internal fn Phase.withdraw_run(edit self, run: Str) -> List<Measurement>? {
+  claim is_whole_run(old self, run, result else [])
+  claim if result is some(taken) { taken.size > 0 and has_withdrawn_run(old self, run, self) }
+
+  taken = @listing(run)
+  if taken.is_empty() { return none }
+  for at, measurement in taken {
+    invariant keeps_all_but_run(old self, run, self)
+    invariant every compound: Text {
+      @recorded(compound, run) is none or any one in taken[at..] { one.compound == compound }
+    }
+
+    @remove(measurement.compound, run)
+  }
+
+  taken
+}
+
+// Takes out a compound's unlabelled measurements, and returns them, or none if it hasn't any.
+internal fn Phase.withdraw_unlabelled(edit self, compound: Str) -> Entry? {
+  claim result == (old self).unlabelled(compound)
+  claim result is none or has_withdrawn(old self, compound, none, self)
+
+  taken = try @unlabelled(compound)
+  @remove(compound, none)
+  taken
+}
+
 // Removes the compound's measurement in `run`, or if that's none, its unlabelled ones. The entry
 // is made again from what's left, since a range can't be narrowed without its measurements.
 fn Phase.remove(edit self, compound: Str, run: Str?) {
@@ -267,6 +296,22 @@ pub spec fn has_withdrawn(was: Phase, compound: Str, run: Str?, now: Phase) -> B
       now.unlabelled(compound) is none
     } else {
       now.recorded(compound, run) is none
+    }
+}
+
+// Whether `now` is `was` without any of the run's measurements.
+pub spec fn has_withdrawn_run(was: Phase, run: Str, now: Phase) -> Bool {
+  keeps_all_but_run(was, run, now) and every compound: Text { now.recorded(compound, run) is none }
+}
+
+spec fn keeps_all_but_run(was: Phase, run: Str, now: Phase) -> Bool {
+  now.name == was.name
+    and now.tolerance == was.tolerance
+    and (every compound: Text { now.unlabelled(compound) == was.unlabelled(compound) })
+    and every compound: Text {
+      every other: Text {
+        other == run or now.recorded(compound, other) == was.recorded(compound, other)
+      }
     }
 }
 

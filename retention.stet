@@ -23,6 +23,8 @@ claim never uses phase_files.save except [
   Library.add,
   Library.add_all,
   Library.withdraw,
+  Library.withdraw_run,
+  Library.withdraw_unlabelled,
 ]
 
 pub type Time = units.Time
@@ -396,6 +398,52 @@ pub fn Library.withdraw(self, phase_name: Str, compound: Str, run: Str) -> Measu
   tidy_name = names.tidy_compound(compound)
   tidy_run = names.tidy_compound(run)
   @take_out(phase_name, current => current.withdraw(tidy_name, tidy_run))
+}
+
+// Takes out all of a run's measurements on that phase, and returns them in order of compound once
+// that's safely on the disk. The run's name is cleaned as when adding.
+pub fn Library.withdraw_run(self, phase_name: Str, run: Str) -> List<Measurement>
+    fails NothingMatches | UnknownPhase | BlankName | DamagedFile | io.Error uses files, tasks {
+  spec label = names.as_compound(run)
+  claim (fails BlankName) == names.is_blank_compound(run)
+  claim if fails and not names.is_blank_compound(run) { Library.take_out failed _ }
+  claim if fails NothingMatches(_) {
+    last Library.phase returned was and phase.is_whole_run(was, label, [])
+  }
+
+  claim if succeeds {
+    last Library.phase returned was and phase.is_whole_run(was, label, result) and result.size > 0
+  }
+
+  claim before Library.phase(_, name) { name == phase_name }
+  claim before phase_files.save(_, now) {
+    last Library.phase returned was and phase.has_withdrawn_run(was, label, now)
+  }
+
+  tidy_run = names.tidy_compound(run)
+  @take_out(phase_name, current => current.withdraw_run(tidy_run))
+}
+
+// Takes out all of a compound's measurements that have no run, and returns the entry that they'd
+// make by themselves once that's safely on the disk. The name isn't cleaned, and has to be exactly
+// as a search gives it. That tells an entry that was saved uncleaned from its twin.
+pub fn Library.withdraw_unlabelled(self, phase_name: Str, compound: Str) -> Entry
+    fails NothingMatches | UnknownPhase | DamagedFile | io.Error uses files, tasks {
+  claim if fails { Library.take_out failed _ }
+  claim if fails NothingMatches(_) {
+    last Library.phase returned was and was.unlabelled(compound) is none
+  }
+
+  claim if succeeds {
+    last Library.phase returned was and was.unlabelled(compound) == result
+  }
+
+  claim before Library.phase(_, name) { name == phase_name }
+  claim before phase_files.save(_, now) {
+    last Library.phase returned was and phase.has_withdrawn(was, compound, none, now)
+  }
+
+  @take_out(phase_name, current => current.withdraw_unlabelled(compound))
 }
 
 // Saves the phase as `withdraw` leaves it, and returns what that took out.

@@ -3,7 +3,8 @@
 import grants { fake_folder }
 import io
 import retention {
-  BlankName, DamagedFile, Index, Library, Measurement, NothingMatches, Rejection, UnknownPhase,
+  BlankName, DamagedFile, Index, IndexUnits, Library, Measurement, NothingMatches, Rejection,
+  UnknownPhase,
 }
 import system { FakeDisk }
 
@@ -75,14 +76,111 @@ test "a withdrawal with a slip in a name changes nothing" {
   expect library.withdraw("DB-5", "limonene", run: "a") fails NothingMatches {}
   expect library.withdraw("DB-5", "limonene", run: "\u{200b}") fails BlankName {}
   expect library.withdraw("DB-5", " ", run: "A") fails BlankName {}
+  expect library.withdraw_run("DB-5", "a") fails NothingMatches {}
+  expect library.withdraw_run("DB-5", "") fails BlankName {}
+  expect library.withdraw_unlabelled("DB-5", each(" linalool", "")) fails NothingMatches {}
   expect Fs.files == before
 }
 
-type Withdrawal = one
+fn batch_of(peaks: [(Str, Index)]) -> List<Measurement> {
+  peaks.map(((compound, index)) => Measurement { compound, index })
+}
+
+test "withdrawing a run with a bad ladder narrows each entry that it had spread" {
+  library = new_library()
+  _ = library.add_all("DB-5", batch_of([("limonene", 1030), ("linalool", 1099)]), run: "A")
+  shifted = batch_of([("limonene", 1038), ("linalool", 1107), ("camphor", 1152)])
+  _ = library.add_all("DB-5", shifted, run: "B")
+  _ = library.add("DB-5", "limonene", 1031, run: "C")
+  expect library.add("DB-5", "limonene", 1027, run: "D") fails Rejection.too_wide(11, 10)
+
+  phase = library.phase("DB-5")
+  listed = batch_of([("camphor", 1152), ("limonene", 1038), ("linalool", 1107)])
+  expect phase.runs().map(run => (run.name, run.count)) == [("A", 2), ("B", 3), ("C", 1)]
+  expect phase.measurements_in("B") == listed
+  expect library.withdraw_run("DB-5", each("B", " B\u{200b}")) == listed
+
+  expect not library.phase("DB-5").entries.has("camphor")
+  expect numbers_of(library, "linalool") == (1, 1099, 1099, 1099)
+  expect numbers_of(library, "limonene") == (2, 1030, 1031, 1030.5)
+  merged = library.add("DB-5", "limonene", 1027, run: "D")
+  expect (merged.count, merged.index(), merged.spread()) == (3, 1029.33, 4)
+}
+
+test "measurements that were saved before there were runs are withdrawn apart from those in one" {
+  Fs.write_file(db5_file, `
+    {"name": "DB-5", "tolerance": 10.00, "entries": {
+      "limonene": {"count": 3, "lowest": 1028.00, "highest": 1033.00, "total": 3091.00}}}
+    `)
+
+  library = new_library()
+  expect library.add("DB-5", "limonene", 1039, run: "A") fails Rejection.too_wide(11, 10)
+  merged = library.add("DB-5", "limonene", 1036, run: "A")
+  expect (merged.count, merged.index()) == (4, 1031.75)
+
+  listed = library.phase("DB-5").measurements_of("limonene") else panic("limonene has an entry")
+  expect listed.labelled.map(one => (one.run, one.index)) == [("A", 1036)]
+  expect listed.unlabelled is some(part)
+    and (part.count, part.lowest, part.highest, part.index()) == (3, 1028, 1033, 1030.33)
+
+  if each(true, false) {
+    _ = library.withdraw_run("DB-5", "A")
+    expect numbers_of(library, "limonene") == (3, 1028, 1033, 1030.33)
+  } else {
+    expect listed.unlabelled == library.withdraw_unlabelled("DB-5", "limonene")
+    expect numbers_of(library, "limonene") == (1, 1036, 1036, 1036)
+  }
+}
+
+test "an entry that was saved uncleaned is withdrawn by its exact name, and its twin stays" {
+  pasted = each("limonene\u{200b}", "\u{200b}")
+  Fs.write_file(db5_file, """
+    \{"name": "DB-5", "tolerance": 10.00, "entries": \{
+      "{pasted}": \{"count": 1, "lowest": 1090.00, "highest": 1090.00, "total": 1090.00},
+      "limonene": \{"count": 1, "lowest": 1030.00, "highest": 1030.00, "total": 1030.00}}}
+    """)
+
+  library = new_library()
+  listed = library.phase("DB-5").measurements_of(pasted)
+  taken = library.withdraw_unlabelled("DB-5", pasted)
+  expect (taken.count, taken.index()) == (1, 1090) and listed?.unlabelled == taken
+  expect library.withdraw_unlabelled("DB-5", pasted) fails NothingMatches {}
+  expect library.search("DB-5", 1030, 100).map(one => (one.compound, one.index))
+    == [("limonene", 1030)]
+}
+
+test "a withdrawal only reaches its own phase, which stays even if it's empty" {
+  library = new_library()
+  library.add_phase("DB-WAX", 10)
+  _ = library.add("DB-5", "limonene", 1030, run: "A")
+  _ = library.add("DB-WAX", "limonene", 1200, run: "A")
+  _ = library.withdraw_run("DB-5", "A")
+  expect library.phase_names() == ["DB-5", "DB-WAX"] and library.phase("DB-5").entries.size == 0
+
+  expect library.withdraw_run("DB-5", "A") fails NothingMatches {}
+  expect library.withdraw("DB-WAX", "linalool", run: "A") fails NothingMatches {}
+  expect library.withdraw_unlabelled("DB-WAX", "limonene") fails NothingMatches {}
+  expect library.phase("DB-WAX").entries["limonene"].index() == 1200
+  expect library.withdraw_run("DB-1", "A") fails UnknownPhase { name: "DB-1" }
+}
+
+test "a full entry has room again after a withdrawal" {
+  library = new_library()
+  largest = Index(IndexUnits.units(Int.max_value()))
+  _ = library.add("DB-5", "tar", largest, run: "A")
+  expect library.add("DB-5", "tar", largest, run: "A").count == 1
+  expect library.add("DB-5", "tar", largest, run: "B") fails Rejection.overflow
+  _ = library.withdraw_run("DB-5", "A")
+  expect library.add("DB-5", "tar", largest, run: "B").index() == largest
+}
+
+type Withdrawal = one | run | unlabelled
 
 fn Withdrawal.make(self, library: Library, phase: Str) {
   match self {
     :one => { _ = library.withdraw(phase, "limonene", run: "A") }
+    :run => { _ = library.withdraw_run(phase, "A") }
+    :unlabelled => { _ = library.withdraw_unlabelled(phase, "limonene") }
   }
 }
 
