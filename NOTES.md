@@ -36,5 +36,6 @@ None.
 - Candidates at the same distance are in the byte order of their names.
 - A phase file that's damaged, or has a field that this version doesn't know, is never overwritten. Calls on that phase, and `phase_names`, fail with `DamagedFile`. Other files in the folder are ignored.
 - A phase's file has no checksum, so it can be mended by hand. A wrong total that's still within the entry's range is believed.
+- If a phase's file was rewritten more tightly than the library lays it out, a withdrawal saves it with no spaces or spare zeros, so that it doesn't grow. The next measurement that's added lays it out as usual.
 - A change that would take a file over the size cap fails with an `io.Error` of `:too_large`, and one that can't get the lock within `max_wait` with `:busy`. Neither changes anything, and nor does any other failure but an `io.Error` of `:other`.
 - When a change ends, the writer that's next in line goes ahead of that writer's following change. The others who are waiting are in no set order.

@@ -69,7 +69,51 @@ pub fn save(folder: grants.Writable, phase: Phase) fails io.Error {
 
   claim grants.Writable.save called and succeeds == (grants.Writable.save returned _)
 
-  folder.save(names.file_of(phase.name), "{json.pretty(json.encode(phase))}\n")
+  folder.save(names.file_of(phase.name), laid_out(phase))
+}
+
+// Saves a phase that has only lost measurements, in no more room than its file takes now. The usual
+// layout does that, unless the file was written more tightly, as a tool that mends it may do.
+pub fn save_smaller(folder: grants.Writable, phase: Phase) fails io.Error {
+  claim never uses files except [grants.Readable.stat, grants.Writable.save]
+  claim before grants.Writable.save(_, file, contents) {
+    file == names.file_of(phase.name)
+      and any same: Phase { holds(contents, same) and same == phase }
+  }
+
+  claim succeeds == (grants.Writable.save returned _)
+
+  file = names.file_of(phase.name)
+  usual = laid_out(phase)
+  if folder.readable.stat(file) is some(now) and usual.size > now.size {
+    tight = without_spare_zeros(json.encode(phase))
+    read_back = decode(file, tight) catch e { panic("{e}") }
+    if read_back != phase { panic("dropping zeros doesn't change a number") }
+    folder.save(file, tight)
+  } else {
+    folder.save(file, usual)
+  }
+}
+
+fn laid_out(phase: Phase) -> Text { "{json.pretty(json.encode(phase))}\n" }
+
+// Shortens the numbers in JSON that has no spaces or lists, as from 1030.50 to 1030.5.
+fn without_spare_zeros(encoded: [u8]) -> List<u8> {
+  var short = List<u8>(), is_quoted = false, is_escaped = false, is_fraction = false
+  for byte in encoded {
+    if is_fraction and not byte.is_digit() {
+      while short.last() == '0' { _ = short.pop() }
+      if short.last() == '.' { _ = short.pop() }
+      is_fraction = false
+    }
+
+    if byte == '.' and not is_quoted { is_fraction = true }
+    if byte == '"' and not is_escaped { is_quoted = not is_quoted }
+    is_escaped = byte == '\\' and not is_escaped
+    short.push(byte)
+  }
+
+  short
 }
 
 // Makes sure that a phase's file outlives a power cut. A save that failed or was cut off at its

@@ -18,10 +18,9 @@ import ./phase_files
 import ./units
 
 // A phase's file is only written by the calls whose claims say what they save.
-claim never uses phase_files.save except [
-  Library.add_phase,
-  Library.add,
-  Library.add_all,
+claim never uses phase_files.save except [Library.add_phase, Library.add, Library.add_all]
+
+claim never uses phase_files.save_smaller except [
   Library.withdraw,
   Library.withdraw_run,
   Library.withdraw_unlabelled,
@@ -391,7 +390,7 @@ pub fn Library.withdraw(self, phase_name: Str, compound: Str, run: Str) -> Measu
   }
 
   claim before Library.phase(_, name) { name == phase_name }
-  claim before phase_files.save(_, now) {
+  claim before phase_files.save_smaller(_, now) {
     last Library.phase returned was and phase.has_withdrawn(was, key, label, now)
   }
 
@@ -416,7 +415,7 @@ pub fn Library.withdraw_run(self, phase_name: Str, run: Str) -> List<Measurement
   }
 
   claim before Library.phase(_, name) { name == phase_name }
-  claim before phase_files.save(_, now) {
+  claim before phase_files.save_smaller(_, now) {
     last Library.phase returned was and phase.has_withdrawn_run(was, label, now)
   }
 
@@ -439,7 +438,7 @@ pub fn Library.withdraw_unlabelled(self, phase_name: Str, compound: Str) -> Entr
   }
 
   claim before Library.phase(_, name) { name == phase_name }
-  claim before phase_files.save(_, now) {
+  claim before phase_files.save_smaller(_, now) {
     last Library.phase returned was and phase.has_withdrawn(was, compound, none, now)
   }
 
@@ -449,20 +448,25 @@ pub fn Library.withdraw_unlabelled(self, phase_name: Str, compound: Str) -> Entr
 // Saves the phase as `withdraw` leaves it, and returns what that took out.
 fn Library.take_out<T: Owned>(self, phase_name: Str, withdraw: pure fn(edit Phase) -> T?) -> T
     fails NothingMatches | UnknownPhase | DamagedFile | io.Error {
-  claim never uses files except [lock.hold, phase_files.load, phase_files.save, phase_files.sync]
+  claim never uses files except [
+    lock.hold,
+    phase_files.load,
+    phase_files.save_smaller,
+    phase_files.sync,
+  ]
   claim before Library.phase(_, _) { lock.is_held() }
-  claim before phase_files.save(_, _) { lock.is_held() }
+  claim before phase_files.save_smaller(_, _) { lock.is_held() }
 
   // It's saved all at once, and succeeds exactly if that does.
-  claim phase_files.save.calls.size <= 1
-  claim succeeds == (phase_files.save returned _)
+  claim phase_files.save_smaller.calls.size <= 1
+  claim succeeds == (phase_files.save_smaller returned _)
   claim if fails { lock.hold failed _ }
 
   lock.hold(@folder, @max_wait, () => {
     claim succeeds
       or fails NothingMatches
       or Library.phase failed _
-      or phase_files.save failed _
+      or phase_files.save_smaller failed _
       or phase_files.sync failed _
 
     var current = @phase(phase_name)
@@ -472,7 +476,7 @@ fn Library.take_out<T: Owned>(self, phase_name: Str, withdraw: pure fn(edit Phas
       fail NothingMatches {}
     }
 
-    phase_files.save(@folder, current)
+    phase_files.save_smaller(@folder, current)
     taken
   })
 }

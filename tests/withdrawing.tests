@@ -2,6 +2,7 @@
 
 import grants { fake_folder }
 import io
+import json
 import retention {
   BlankName, DamagedFile, Index, IndexUnits, Library, Measurement, NothingMatches, Rejection,
   UnknownPhase,
@@ -200,4 +201,46 @@ test "an unknown phase, a busy library and a damaged file are reported as when a
   Fs.write_file(db5_file, "[]")
   expect withdrawal.make(library, "DB-5") fails DamagedFile { .. }
   expect Fs.files[db5_file] == "[]".bytes
+}
+
+test "a withdrawal works at the size cap, however tightly the file was written" {
+  library = new_library()
+  _ = library.add_all("DB-5", List.filled_by(30, n => Measurement { compound: "C{n}", index: 900 }))
+  _ = library.add("DB-5", "limonene", 1000.5)
+  _ = library.add("DB-5", "limonene", 999, run: "A")
+  _ = library.add("DB-5", "limonene", 1000.55, run: "B")
+
+  usual = Fs.files[db5_file].utf8_lossy()
+  unspaced = usual.words().list().join("")
+  written = each(usual, unspaced, unspaced.replace(".00", "").replace(".50", ".5"))
+  Fs.write_file(db5_file, written)
+
+  withdrawal = each(Withdrawal.all)
+  withdrawal.make(Library.open(fake_folder().with_max_file_size(written.size)), "DB-5")
+  expect Fs.files[db5_file].size < written.size
+  expect library.phase("DB-5").entries.size == 31
+  expect numbers_of(library, "limonene") == match withdrawal {
+    :one | :run => (2, 1000.5, 1000.55, 1000.52)
+    :unlabelled => (2, 999, 1000.55, 999.78)
+  }
+}
+
+test "a run can be sent again at the size cap" {
+  batch = batch_of([("limonene", 1030), ("linalool", 1099)])
+  _ = new_library().add_all("DB-5", batch, run: "A")
+  full = Library.open(fake_folder().with_max_file_size(Fs.files[db5_file].size))
+  expect full.add_all("DB-5", batch, run: "A") is [:already_recorded(_), :already_recorded(_)]
+  expect full.add_all("DB-5", batch, run: "B") fails io.Error { reason: :too_large, .. }
+}
+
+test "writing a file tightly changes no name or number" (name: Text, index: Index) {
+  library = new_library()
+  _ = library.add("DB-5", each("({name})", `1.0"2.00\`, `\"0.0,`), index, run: "run 1.00")
+  expected = library.phase("DB-5")
+  _ = library.add("DB-5", "limonene", 1030, run: "A")
+  tight = json.encode(library.phase("DB-5"))
+  Fs.write_file(db5_file, tight)
+
+  _ = library.withdraw_run("DB-5", "A")
+  expect library.phase("DB-5") == expected and Fs.files[db5_file].size < tight.size
 }
