@@ -1,7 +1,10 @@
-// Compares the library with a plain list of the accepted measurements, written from SPEC.md.
+// Compares the library with a plain list of the accepted measurements, written from SPEC.md and
+// NOTES.md.
 
 import grants { fake_folder }
-import retention { Entry, Index, IndexUnits, Library, Measurement, Outcome, Rejection }
+import retention {
+  Entry, Index, IndexUnits, Library, Measurement, NothingMatches, Outcome, Rejection,
+}
 import system { FakeDisk }
 
 with Fs, Disk, FileInfo, FileControl = FakeDisk.new()
@@ -24,12 +27,27 @@ table Compound | typed: Str                  | stored: Str {
   pasted       | "ethyl\u{a0} ace\u{ad}tate" | "ethyl acetate"
 }
 
+// Ways to type three runs' names.
+table Run | typed: Str           | stored: Str {
+  lower   | "a"                  | "a"
+  upper   | "A"                  | "A"
+  spaced  | "B 1"                | "B 1"
+  pasted  | " B\u{a0}\u{200b} 1" | "B 1"
+}
+
 type Near = Int where 0 <= it <= 16
 type Batch = List<(Compound, Near)> where it.size <= 5
-type Step = add(Column, Compound, Near) | add_all(Column, Batch) | search(Column, Near, Near)
+type Withdrawal = run(Run) | one(Compound, Run) | unlabelled(Compound)
+
+type Step =
+  | add(Column, Compound, Near, Run?)
+  | add_all(Column, Batch, Run?)
+  | withdraw(Column, Withdrawal)
+  | search(Column, Near, Near)
+
 type Steps = List<Step> where it.size <= 30
 
-data Accepted { column: Column, compound: Text, value: Int }
+data Accepted { column: Column, compound: Text, value: Int, run: Text? }
 
 // An entry's index, lowest, highest and count.
 type Summary = (Int, Int, Int, Int)
@@ -66,11 +84,37 @@ fn summary_of(values: [Int]) -> Summary {
   (mean_of(values), sorted[0], sorted[sorted.size - 1], values.size)
 }
 
-fn model_add(edit accepted: List<Accepted>, column: Column, compound: Str, value: Int) -> Answer {
+fn model_add(
+  edit accepted: List<Accepted>,
+  column: Column,
+  compound: Str,
+  value: Int,
+  run: Str?,
+) -> Answer {
+  for one in accepted {
+    if run is not none and one.run == run and one.column == column and one.compound == compound {
+      if one.value != value { return :index_differs(one.value) }
+      return :already_recorded(summary_of(values_of(accepted, column, compound)))
+    }
+  }
+
   values = values_of(accepted, column, compound) + [value]
   if spread_of(values) > column.tolerance { return :too_wide(spread_of(values), column.tolerance) }
-  accepted.push(Accepted { column, compound, value })
+  accepted.push(Accepted { column, compound, value, run })
   :merged(summary_of(values))
+}
+
+// For its unlabelled measurements, a compound's name isn't cleaned.
+fn Withdrawal.names(self, one: Accepted) -> Bool {
+  match self {
+    :run(run) => one.run == run.stored
+    :one(compound, run) => one.compound == compound.stored and one.run == run.stored
+    :unlabelled(compound) => one.compound == compound.typed and one.run is none
+  }
+}
+
+fn listing_of(some_accepted: [Accepted]) -> List<(Text, Int)> {
+  some_accepted.map(one => (one.compound, one.value)).sorted()
 }
 
 fn model_search(accepted: [Accepted], column: Column, measured: Int, window: Int) -> List<Row> {
@@ -103,8 +147,8 @@ fn answer_of(outcome: Outcome) -> Answer {
   }
 }
 
-fn real_add(library: Library, column: Column, compound: Str, value: Int) -> Answer {
-  entry = library.add(column.name, compound, hundredths(value)) catch Rejection(reason) {
+fn real_add(library: Library, column: Column, compound: Str, value: Int, run: Str?) -> Answer {
+  entry = library.add(column.name, compound, hundredths(value), run) catch Rejection(reason) {
     return answer_of(:rejected(reason))
   }
 
@@ -118,25 +162,85 @@ fn real_search(library: Library, column: Column, measured: Int, window: Int) -> 
   })
 }
 
-test "the library agrees with a plain list of measurements" (steps: Steps) {
+fn real_measurements(found: [Measurement]) -> List<(Text, Int)> {
+  found.map(one => (one.compound, one.index.units))
+}
+
+fn check_listings(library: Library, accepted: [Accepted], column: Column) {
+  phase = library.phase(column.name)
+  here = accepted.filter(one => one.column == column)
+  runs = Set.of(here.filter_map(one => one.run)).keys().sorted()
+  expect phase.runs().map(run => (run.name, run.count))
+    == runs.map(run => (run, here.count(one => one.run == run)))
+
+  for run in Run.all {
+    expect real_measurements(phase.measurements_in(run.typed))
+      == listing_of(here.filter(one => one.run == run.stored))
+  }
+
+  for compound in Compound.all {
+    own = here.filter(one => one.compound == compound.stored)
+    found = phase.measurements_of(compound.stored)
+    expect (found is none) == own.is_empty()
+    listed = found else continue
+    expect listed.labelled.map(one => (one.run, one.index.units))
+      == own.filter_map(one => one.run.map(run => (run, one.value))).sorted()
+
+    unlabelled = own.filter(one => one.run is none).map(one => one.value)
+    expect listed.unlabelled.map(real_summary)
+      == if unlabelled.is_empty() { none } else { some(summary_of(unlabelled)) }
+  }
+}
+
+fn check_withdrawal(library: Library, column: Column, what: Withdrawal, taken: [Accepted]) {
+  match what {
+    :run(run) => {
+      found = library.withdraw_run(column.name, run.typed)
+      expect not taken.is_empty() and real_measurements(found) == listing_of(taken)
+    }
+    :one(compound, run) => {
+      found = library.withdraw(column.name, compound.typed, run.typed)
+      expect real_measurements([found]) == listing_of(taken)
+    }
+    :unlabelled(compound) => {
+      found = library.withdraw_unlabelled(column.name, compound.typed)
+      expect real_summary(found) == summary_of(taken.map(one => one.value))
+    }
+  }
+}
+
+fn check_steps(steps: [Step]) {
   library = Library.open(fake_folder())
   for column in Column.all { library.add_phase(column.name, hundredths(column.tolerance)) }
 
   var accepted = List<Accepted>()
   for step in steps {
     match step {
-      :add(column, compound, value) => {
-        expect real_add(library, column, compound.typed, value)
-          == model_add(edit accepted, column, compound.stored, value)
+      :add(column, compound, value, run) => {
+        // A single call doesn't say whether it was a repeat.
+        answer = model_add(edit accepted, column, compound.stored, value, run?.stored)
+        expect real_add(library, column, compound.typed, value, run?.typed)
+          == if answer is :already_recorded(summary) { :merged(summary) } else { answer }
       }
-      :add_all(column, batch) => {
-        outcomes = library.add_all(column.name, batch.map(((compound, value)) => {
+      :add_all(column, batch, run) => {
+        measurements = batch.map(((compound, value)) => {
           Measurement { compound: compound.typed, index: hundredths(value) }
-        }))
+        })
 
+        outcomes = library.add_all(column.name, measurements, run?.typed)
         for at, (compound, value) in batch {
-          expect answer_of(outcomes[at]) == model_add(edit accepted, column, compound.stored, value)
+          expect answer_of(outcomes[at])
+            == model_add(edit accepted, column, compound.stored, value, run?.stored)
         }
+      }
+      :withdraw(column, what) => {
+        taken = accepted.filter(one => one.column == column and what.names(one))
+        accepted.retain(one => not taken.has(one))
+        check_withdrawal(library, column, what, taken) catch NothingMatches(_) {
+          expect taken.is_empty()
+        }
+
+        check_listings(library, accepted, column)
       }
       :search(column, measured, window) => {
         expect real_search(library, column, measured, window)
@@ -147,5 +251,20 @@ test "the library agrees with a plain list of measurements" (steps: Steps) {
 
   for column in Column.all {
     expect real_search(library, column, 0, 16) == model_search(accepted, column, 0, 16)
+    check_listings(library, accepted, column)
   }
+}
+
+test "the library agrees with a plain list of measurements" (steps: Steps) { check_steps(steps) }
+
+// Random steps seldom withdraw from an entry that has several sources, so this starts with many.
+test "it agrees after withdrawals from a busy phase" (
+  batches: [Batch; 6],
+  withdrawals: [Withdrawal; 4],
+) {
+  runs: List<Run?> = [none, :upper, :lower, none, :spaced, :pasted]
+  check_steps(
+    List.filled_by(6, at => Step.add_all(:polar, batches[at], runs[at]))
+      + withdrawals.map(what => Step.withdraw(:polar, what))
+  )
 }
