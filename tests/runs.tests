@@ -1,8 +1,9 @@
 // Measurements are added with the name of their run, and listed by it.
 
 import grants { fake_folder }
+import json { Json }
 import retention {
-  BlankName, Breakdown, DamagedFile, Index, Labelled, Library, Measurement, Rejection,
+  BlankName, Breakdown, DamagedFile, Entry, Index, Labelled, Library, Measurement, Rejection, Width,
 }
 import system { FakeDisk }
 
@@ -125,6 +126,16 @@ test "a phase with no runs is saved as it was before there were any" {
   indices: List<Index> = [1028, 1030, 1033]
   for index in indices { _ = library.add("DB-5", "limonene", index) }
   expect saved_text() == without_runs
+}
+
+// What the version before runs read a phase's file as, before it saved any change.
+data EarlierPhase is Json { name: Text, tolerance: Width, entries: Map<Text, Entry> }
+
+test "the version before runs refuses a phase that has them, and so can't save over it" {
+  Fs.write_file(db5_file, without_runs)
+  expect json.decode_saved<EarlierPhase>(saved_text()).entries.size == 1
+  _ = new_library().add("DB-5", each("limonene", "linalool"), 1030, run: "A")
+  expect json.decode_saved<EarlierPhase>(saved_text()) fails json.Error { .. }
 }
 
 const with_runs = `

@@ -2,7 +2,9 @@
 
 import grants { fake_folder }
 import io
-import retention { Index, Library, Measurement, Phase, Rejection, ToleranceDiffers, Width }
+import retention {
+  Index, Library, Measurement, NothingMatches, Phase, Rejection, ToleranceDiffers, Width,
+}
 import sim
 import system { FakeDisk }
 import tasks
@@ -208,21 +210,38 @@ test "a saved measurement isn't reported as :busy because its lock's file didn't
   expect entry.count == 1 and library.phase("DB-5").entries["limonene"] == entry
 }
 
-type Change = one | batch | new_phase
+type Change = one | batch | new_phase | run | withdraw_one | withdraw_run | withdraw_unlabelled
+
+// Opens a library that has something for each kind of withdrawal to take out.
+fn open_with_mistakes() -> Library {
+  library = open()
+  library.add_phase("DB-5", 10)
+  _ = library.add_all("DB-5", both_terpenes, run: "Z")
+  _ = library.add("DB-5", "linalool", 1100)
+  library
+}
 
 fn Change.make(self, library: Library) {
   match self {
     :one => { _ = library.add("DB-5", "limonene", 1030) }
     :batch => { _ = library.add_all("DB-5", both_terpenes) }
     :new_phase => library.add_phase("DB-1", 10)
+    :run => { _ = library.add_all("DB-5", both_terpenes, run: "A") }
+    :withdraw_one => { _ = library.withdraw("DB-5", "limonene", run: "Z") }
+    :withdraw_run => { _ = library.withdraw_run("DB-5", "Z") }
+    :withdraw_unlabelled => { _ = library.withdraw_unlabelled("DB-5", "linalool") }
   }
+}
+
+// A withdrawal that's tried again finds nothing, if an earlier try got far enough.
+fn Change.make_unless_done(self, library: Library) {
+  @make(library) catch NothingMatches(_) {}
 }
 
 fn all_phases() -> List<Phase> { open().phase_names().map(name => open().phase(name)) }
 
 test "a change that fails has changed nothing, unless it's with :other" {
-  library = open()
-  library.add_phase("DB-5", 10)
+  library = open_with_mistakes()
   before = all_phases()
   change = each(Change.all)
   may_be_saved = simulate(() => {
@@ -245,14 +264,13 @@ test "a phase that was added at the second try outlives a power cut" {
 }
 
 test "a change that succeeds outlives a power cut, whatever became of an earlier try" {
-  library = open()
-  library.add_phase("DB-5", 10)
+  library = open_with_mistakes()
   change = each(Change.all)
   simulate(() => sim.with_crashes(() => {
-    change.make(library) catch io.Error(_) {}
+    change.make_unless_done(library) catch io.Error(_) {}
   }))
 
-  change.make(library)
+  change.make_unless_done(library)
   seen = all_phases()
   Disk.restart(Sim.below(9))
   expect all_phases() == seen
@@ -299,4 +317,65 @@ test "a run that was recorded by a try that failed outlives a power cut once it'
 
   Disk.restart(each(0..9))
   expect open().search("DB-5", 1030, 100).map(one => one.count) == [1, 1]
+}
+
+test "a withdrawal happens wholly or not at all, and one that succeeds outlives a power cut"
+    with Notebook = Tally {} {
+  library = open_with_mistakes()
+  before = all_phases()
+  simulate(() => sim.with_crashes(() => {
+    Change.withdraw_run.make_unless_done(library) catch io.Error(_) { return }
+    Notebook.note_success()
+  }))
+
+  Disk.restart(Sim.below(9))
+  left = open().search("DB-5", 1030, 100).map(one => (one.compound, one.index, one.count))
+  expect (left == [("linalool", 1100, 1)] and open().phase("DB-5").runs() == [])
+    or (Notebook.successes == 0 and all_phases() == before)
+}
+
+// Two programs each add limonene in the same runs, while a third withdraws an earlier one.
+fn add_twice_and_withdraw(runs: Size) {
+  tasks.each_index(3, program => {
+    library = open()
+    if program == 2 {
+      _ = library.withdraw_run("DB-5", "Z")
+      return
+    }
+
+    for n in 1..=runs { _ = library.add("DB-5", "limonene", 1030, run: "R{n}") }
+  })
+}
+
+test "runs that are sent twice at once count once, while another is withdrawn" {
+  open().add_phase("DB-5", 10)
+  _ = open().add("DB-5", "limonene", 1035, run: "Z")
+
+  // Many orders are tried for two runs, and just one for fifty.
+  runs = each(2, 50)
+  if runs == 2 {
+    simulate(only: [], () => add_twice_and_withdraw(2))
+  } else {
+    add_twice_and_withdraw(50)
+  }
+
+  expect open().search("DB-5", 1030, 100).map(one => (one.count, one.index, one.spread))
+    == [(runs, 1030, 0)]
+}
+
+test "of two analysts who withdraw the same run, just one gets it" {
+  _ = open_with_mistakes()
+  taken = simulate(only: [], () => tasks.map_index(2, _ => {
+    open().withdraw_run("DB-5", "Z") catch NothingMatches(_) { [] }
+  }))
+
+  expect taken[0] + taken[1] == both_terpenes
+}
+
+test "withdrawals at the same time as an add take out only what they name" {
+  _ = open_with_mistakes()
+  changes: List<Change> = [:withdraw_one, :run, :withdraw_unlabelled]
+  _ = simulate(only: [], () => tasks.map(changes, change => change.make(open())))
+  expect open().search("DB-5", 1030, 100).map(one => (one.index, one.count))
+    == [(1032, 1), (1099, 2)]
 }
