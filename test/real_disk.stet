@@ -60,6 +60,25 @@ fn writers_take_turns(folder: Path) {
   check(library.phase("DB-5").entries["limonene"].count == 40, "no measurement is lost")
 }
 
+// Two programs each add limonene in the same 50 runs, while a third withdraws an earlier one.
+fn runs_count_once(folder: Path) {
+  library = Library.open(grants.writable(folder))
+  library.add_phase("DB-5", 10)
+  _ = library.add("DB-5", "limonene", 1035, run: "Z")
+  tasks.each_index(3, program => {
+    own = Library.open(grants.writable(folder))
+    if program == 2 {
+      _ = own.withdraw_run("DB-5", "Z")
+      return
+    }
+
+    for n in 1..=50 { _ = own.add("DB-5", "limonene", 1030, run: "R{n}") }
+  })
+
+  found = library.search("DB-5", 1030, 100).map(one => (one.count, one.index, one.spread))
+  check(found == [(50, 1030, 0)], "each run counts once, and the withdrawn one doesn't")
+}
+
 // Far more than a lab would measure on one phase.
 const compounds = 200_000
 
@@ -77,6 +96,43 @@ fn large_library_works(folder: Path) {
 
   pasted = "compound{"\u{a0}\u{200b}".repeat(1 << 20)}0"
   check(library.add("DB-5", pasted, 1000).count == 3, "a very long pasted name finds its entry")
+}
+
+// The run nearly fills the 64 MiB.
+fn large_run_works(folder: Path) {
+  library = Library.open(grants.writable(folder).with_max_file_size(64 << 20))
+  library.add_phase("DB-5", 10)
+  batch = List.filled_by(300_000, n => Measurement { compound: "compound {n}", index: 1030 })
+  _ = library.add_all("DB-5", batch, run: "A")
+  again = library.add_all("DB-5", batch, run: "A")
+  check(again.all(outcome => outcome is :already_recorded(_)), "all are already recorded")
+
+  listed = library.phase("DB-5").measurements_in("A")
+  check(listed.size == batch.size, "all are listed")
+  check(library.withdraw_run("DB-5", "A") == listed, "all are withdrawn")
+  check(library.phase("DB-5").entries.size == 0, "no entry is left")
+}
+
+// One compound is in a million runs, in a file that's written as tightly as it can be.
+fn most_measured_entry_works(folder: Path) {
+  runs = 1_000_000
+  labelled = List.filled_by(runs, n => "\"R{n}\":1030").join(",")
+  contents = `{"name":"DB-5","tolerance":10,"entries":{"limonene":`
+    + "\{\"count\":{runs},\"lowest\":1030,\"highest\":1030,\"total\":{1030 * runs}}},"
+    + "\"sources\":\{\"limonene\":\{\"runs\":\{{labelled}}}}}"
+
+  library = Library.open(grants.writable(folder).with_max_file_size(64 << 20))
+  io.save("{folder}/phase-db-5-d464e65579eedece.json", contents)
+  full = Library.open(grants.writable(folder).with_max_file_size(contents.size))
+  check(full.withdraw("DB-5", "limonene", run: "R7").index == 1030, "it works at the cap")
+
+  repeats = List.filled(compounds, Measurement { compound: "limonene", index: 1032 })
+  _ = library.add_all("DB-5", repeats)
+  check(library.withdraw_unlabelled("DB-5", "limonene").count == compounds, "unlabelled ones go")
+
+  phase = library.phase("DB-5")
+  check(phase.runs().size == runs - 1, "the other runs are listed")
+  check(phase.measurements_of("limonene")?.labelled.size == runs - 1, "the entry lists them too")
 }
 
 // The run has every alkane that a ladder can have, heaviest first, except the last but one.
@@ -97,7 +153,10 @@ fn main() {
   io.with_temp_folder(top => {
     links_lead_nowhere(top)
     writers_take_turns("{top}/shared")
+    runs_count_once("{top}/runs")
     large_library_works("{top}/large")
+    large_run_works("{top}/large-run")
+    most_measured_entry_works("{top}/most-measured")
     longest_ladder_works("{top}/ladder")
   })
 }
