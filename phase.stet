@@ -3,7 +3,7 @@
 import json { Json }
 import ./entry { Entry, Rejection, is_merged, is_reason, merge, must_reject }
 import ./names { BlankName }
-import ./sources { Sources, adds_up }
+import ./sources { Sources, adds_up, order_is_ignored }
 import ./units { Index, Width }
 
 // `entries` has each compound's entry, by the compound's name. `sources` only has the compounds
@@ -376,4 +376,34 @@ spec fn describes(candidate: Candidate, entry: Entry, measured: Index) -> Bool {
     and candidate.lowest == entry.lowest
     and candidate.highest == entry.highest
     and candidate.count == entry.count
+}
+
+// An entry only depends on the measurements that it has now, and not on their order or history.
+pub proof fn same_measurements_same_entry(a: Phase, b: Phase, compound: Str) {
+  require a.unlabelled(compound) == b.unlabelled(compound)
+  require every run: Text { a.recorded(compound, run) == b.recorded(compound, run) }
+  claim a.entries.get(compound) == b.entries.get(compound)
+
+  if a.sources.get(compound) is some(ours) {
+    prove a.recorded(compound, ours.runs.key_at(0)) is not none
+  }
+
+  if b.sources.get(compound) is some(theirs) {
+    prove b.recorded(compound, theirs.runs.key_at(0)) is not none
+  }
+
+  if a.sources.get(compound) is some(ours) and b.sources.get(compound) is some(theirs) {
+    prove every run: Text { ours.runs.get(run) == theirs.runs.get(run) }
+    prove ours.runs == theirs.runs
+    permutation_of_equal_maps(ours.runs, theirs.runs)
+    prove is_permutation(ours.runs.values(), theirs.runs.values())
+    prove ours.unlabelled == theirs.unlabelled
+    order_is_ignored(
+      a.entries.get(compound),
+      b.entries.get(compound),
+      ours.unlabelled,
+      ours.runs.values(),
+      theirs.runs.values(),
+    )
+  }
 }

@@ -1,7 +1,7 @@
 // Laws about several calls. This file is only here for its proofs, and can't be imported by users.
 
 import ./ladder { Alkane, Ladder }
-import ./phase { Phase }
+import ./phase { Phase, same_measurements_same_entry }
 import ./units { Index, Time, Width }
 
 // Indexes a peak by any rows that an analyst could type. If it gets an index at all, then the rows
@@ -44,6 +44,31 @@ pub fn measure_repeatedly(edit phase: Phase, compound: Str, offered: [Index]) ->
 
   accepted
 }
+
+// Sends a compound in one run any number of times, at any indices, and it counts at most once.
+pub fn send_repeatedly(edit phase: Phase, compound: Str, run: Str, offered: [Index]) {
+  spec before = count_of(old phase, compound)
+  claim before <= count_of(phase, compound) <= before + 1
+
+  for measured in offered {
+    invariant count_of(phase, compound) == before
+      or (count_of(phase, compound) == before + 1 and phase.recorded(compound, run) is not none)
+
+    _ = phase.add(compound, measured, run) catch _ { continue }
+  }
+}
+
+// A mistake that's withdrawn leaves no trace in its entry, and takes nothing else with it.
+pub fn add_and_withdraw(edit phase: Phase, compound: Str, run: Str, mistake: Index) {
+  require phase.recorded(compound, run) is none
+  claim phase.entries.get(compound) == (old phase).entries.get(compound)
+
+  _ = phase.add(compound, mistake, run) catch _ { return }
+  _ = phase.withdraw(compound, run)
+  proof same_measurements_same_entry(old phase, phase, compound)
+}
+
+spec fn count_of(phase: Phase, compound: Str) -> Int { phase.entries.get(compound)?.count else 0 }
 
 // Whether the compound's entry has the count, total, lowest and highest of these measurements.
 spec fn stands_for(phase: Phase, compound: Str, accepted: [Index]) -> Bool {

@@ -38,3 +38,26 @@ pub spec fn adds_up(whole: Entry?, unlabelled: Entry?, labelled: [Index]) -> Boo
     and (unlabelled?.lowest == entry.lowest or labelled.has(entry.lowest))
     and (unlabelled?.highest == entry.highest or labelled.has(entry.highest))
 }
+
+// Measurements only add up to one entry, whatever their order.
+pub proof fn order_is_ignored(
+  a: Entry?,
+  b: Entry?,
+  unlabelled: Entry?,
+  ours: [Index],
+  theirs: [Index],
+) {
+  require adds_up(a, unlabelled, ours), adds_up(b, unlabelled, theirs), is_permutation(ours, theirs)
+  claim a == b
+
+  permutation_sum(ours, theirs, one => one.units)
+  prove ours.size == theirs.size
+  if a is some(x) and b is some(y) {
+    prove ours.has(x.lowest) == theirs.has(x.lowest) and ours.has(y.lowest) == theirs.has(y.lowest)
+    prove ours.has(x.highest) == theirs.has(x.highest)
+      and ours.has(y.highest) == theirs.has(y.highest)
+    prove x.lowest == y.lowest
+    prove x.highest == y.highest
+    prove x.total == y.total
+  }
+}
