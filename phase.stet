@@ -115,6 +115,7 @@ internal fn Phase.withdraw_run(edit self, run: Str) -> List<Measurement>? {
   taken = @listing(run)
   if taken.is_empty() { return none }
   for at, measurement in taken {
+    // Nothing else has been touched, and what the run still has is in the rest of the list.
     invariant keeps_all_but_run(old self, run, self)
     invariant every compound: Text {
       @recorded(compound, run) is none or any one in taken[at..] { one.compound == compound }
@@ -384,6 +385,7 @@ pub proof fn same_measurements_same_entry(a: Phase, b: Phase, compound: Str) {
   require every run: Text { a.recorded(compound, run) == b.recorded(compound, run) }
   claim a.entries.get(compound) == b.entries.get(compound)
 
+  // If either phase has the compound in a run, then so does the other.
   if a.sources.get(compound) is some(ours) {
     prove a.recorded(compound, ours.runs.key_at(0)) is not none
   }
@@ -393,11 +395,7 @@ pub proof fn same_measurements_same_entry(a: Phase, b: Phase, compound: Str) {
   }
 
   if a.sources.get(compound) is some(ours) and b.sources.get(compound) is some(theirs) {
-    prove every run: Text { ours.runs.get(run) == theirs.runs.get(run) }
-    prove ours.runs == theirs.runs
     permutation_of_equal_maps(ours.runs, theirs.runs)
-    prove is_permutation(ours.runs.values(), theirs.runs.values())
-    prove ours.unlabelled == theirs.unlabelled
     order_is_ignored(
       a.entries.get(compound),
       b.entries.get(compound),

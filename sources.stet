@@ -49,15 +49,4 @@ pub proof fn order_is_ignored(
 ) {
   require adds_up(a, unlabelled, ours), adds_up(b, unlabelled, theirs), is_permutation(ours, theirs)
   claim a == b
-
-  permutation_sum(ours, theirs, one => one.units)
-  prove ours.size == theirs.size
-  if a is some(x) and b is some(y) {
-    prove ours.has(x.lowest) == theirs.has(x.lowest) and ours.has(y.lowest) == theirs.has(y.lowest)
-    prove ours.has(x.highest) == theirs.has(x.highest)
-      and ours.has(y.highest) == theirs.has(y.highest)
-    prove x.lowest == y.lowest
-    prove x.highest == y.highest
-    prove x.total == y.total
-  }
 }
