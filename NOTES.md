@@ -1,7 +1,7 @@
 # Notes
 
 ## Open questions about the spec
-None.
+- The ticket says that a withdrawal never makes a phase's file larger. That holds for a file in the library's own layout, and for one that a tool has stripped of spaces and spare zeros. A stripped file can still grow if it has numbers with exponents, such as 1e3, or an entry whose spread is in the thousands. The withdrawal then goes ahead if it fits under the size cap. Does that need closing too?
 
 ## Rules that must always hold
 1. A peak between the alkanes with n and n+1 carbons never gets an index below 100n or above 100(n+1). Unless the caller allows gaps, every index comes from two such alkanes. With gaps allowed, a peak is only bounded by the ladder's two alkanes around it.
@@ -15,7 +15,7 @@ None.
 9. Every phase and entry that an earlier version saved can still be read and found, under the name that it was saved with.
 10. After any adds and withdrawals, an entry's count, range and index are exactly those of its accepted measurements that haven't been withdrawn.
 11. A run counts at most once in an entry, however often it's sent. Once sending it has succeeded, its accepted measurements outlive a power cut, whatever became of earlier tries.
-12. A withdrawal happens wholly or not at all, and once it succeeds it outlives a power cut. It never makes a phase's file larger.
+12. A withdrawal happens wholly or not at all, and once it succeeds it outlives a power cut. It never makes a phase's file larger, except as the open question says.
 13. An earlier version may refuse a phase that has runs, but never saves over it without them.
 
 ## Other rules that a user would notice
@@ -35,7 +35,7 @@ None.
 - Phase names ignore case, and keep the spelling that was added first, including its inner white space. All names lose their outer spaces, are put in Unicode's NFC form, and can't be blank. A blank name fails a whole batch, and none of it is saved.
 - Candidates at the same distance are in the byte order of their names.
 - A phase file that's damaged, or has a field that this version doesn't know, is never overwritten. Calls on that phase, and `phase_names`, fail with `DamagedFile`. Other files in the folder are ignored.
-- A phase's file has no checksum, so it can be mended by hand. A wrong total that's still within the entry's range is believed.
+- A phase's file has no checksum, so it can be mended by hand. A wrong total that's still within the entry's range is believed, unless the entry is in some run. Then it has to agree with its `sources` in the file.
 - If a phase's file was rewritten more tightly than the library lays it out, a withdrawal saves it with no spaces or spare zeros, so that it doesn't grow. The next measurement that's added lays it out as usual.
 - A change that would take a file over the size cap fails with an `io.Error` of `:too_large`, and one that can't get the lock within `max_wait` with `:busy`. Neither changes anything, and nor does any other failure but an `io.Error` of `:other`.
 - When a change ends, the writer that's next in line goes ahead of that writer's following change. The others who are waiting are in no set order.

@@ -216,3 +216,20 @@ test "a run or an entry that isn't there has nothing to list" {
   expect phase.measurements_in("\u{200b}") fails BlankName {}
   expect phase.measurements_of(each("linalool", "limonene\u{200b}", "")) is none
 }
+
+test "a measurement with a run takes the room that README.md says" {
+  library = new_library()
+  _ = library.add("DB-5", "linalool", 1099, run: "A")
+  start = saved_text().size
+  _ = library.add("DB-5", "linalool", 1099, run: "day 2")
+  expect saved_text().size - start == 21 + "day 2".size
+
+  second = saved_text().size
+  _ = library.add("DB-5", "limonene", 1030, run: "A")
+  entry_size = 117
+  expect saved_text().size - second == entry_size + 21 + "A".size + 40 + "limonene".size
+
+  third = saved_text().size
+  _ = library.add("DB-5", "limonene", 1030)
+  expect saved_text().size - third == 131
+}
