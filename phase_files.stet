@@ -82,6 +82,9 @@ pub fn save_smaller(folder: grants.Writable, phase: Phase) fails io.Error {
   }
 
   claim succeeds == (grants.Writable.save returned _)
+  claim if fails {
+    grants.Readable.stat failed _ or grants.Writable.save failed _
+  }
 
   file = names.file_of(phase.name)
   usual = laid_out(phase)
