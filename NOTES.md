@@ -1,7 +1,8 @@
 # Notes
 
 ## Open questions about the spec
-- The ticket says that a withdrawal never makes a phase's file larger. That holds for a file in the library's own layout, and for one that a tool has stripped of spaces and spare zeros. A stripped file can still grow if it has numbers with exponents, such as 1e3, or an entry whose spread is in the thousands. The withdrawal then goes ahead if it fits under the size cap. Does that need closing too?
+- The ticket says that a rename makes two entries one. It's refused where that would break rule 3, 7 or 11: if their spread together would exceed the tolerance, or a run has both names at different indices. The analyst has to withdraw the wrong measurement first. Is that what's wanted?
+- If a run has both names at the same index, a rename takes that for one measurement that was sent twice, so it counts once and the new count is less than the two together. Should that be refused instead?
 
 ## Rules that must always hold
 1. A peak between the alkanes with n and n+1 carbons never gets an index below 100n or above 100(n+1). Unless the caller allows gaps, every index comes from two such alkanes. With gaps allowed, a peak is only bounded by the ladder's two alkanes around it.
@@ -10,13 +11,14 @@
 4. A rejected measurement leaves the entry unchanged.
 5. A search returns exactly the entries on the requested phase within the requested window, closest first. The window is measured to an entry's index, and not to its range.
 6. The library never reads or writes outside its granted folder.
-7. A measurement that was accepted is never lost unless a withdrawal names it, even if other analysts add and withdraw at the same time or the power fails. Nothing is promised if someone deletes library.lock during a write.
+7. A measurement that was accepted is never lost unless a withdrawal names it, even if other analysts add, withdraw and rename at the same time or the power fails. A rename keeps each one's run and index. Nothing is promised if someone deletes library.lock during a write.
 8. Compound names that differ only by invisible characters, or by the kind or amount of white space where both have some, go to one entry, under one tolerance.
-9. Every phase and entry that an earlier version saved can still be read and found, under the name that it was saved with.
-10. After any adds and withdrawals, an entry's count, range and index are exactly those of its accepted measurements that haven't been withdrawn.
-11. A run counts at most once in an entry, however often it's sent. Once sending it has succeeded, its accepted measurements outlive a power cut, whatever became of earlier tries.
-12. A withdrawal happens wholly or not at all, and once it succeeds it outlives a power cut. It never makes a phase's file larger, except as the open question says.
+9. Every phase and entry that an earlier version saved can still be read and found, under the name that it was saved with, until an analyst renames it.
+10. After any adds, withdrawals and renames, an entry's count, range and index are exactly those of its accepted measurements that haven't been withdrawn.
+11. A run counts at most once in an entry, however often it's sent, and under whatever names. Once sending it has succeeded, its accepted measurements outlive a power cut, whatever became of earlier tries.
+12. A withdrawal happens wholly or not at all, and once it succeeds it outlives a power cut. It never makes a phase's file larger, with one limit: a file that was rewritten by hand without spaces can grow if it has numbers with exponents, such as 1e3, or an entry whose spread is in the thousands. The withdrawal then goes ahead if it fits under the size cap.
 13. An earlier version may refuse a phase that has runs, but never saves over it without them.
+14. A rename happens wholly or not at all, and once it succeeds it outlives a power cut. It changes no other compound and no other phase.
 
 ## Other rules that a user would notice
 - A ladder needs at least two alkanes, of 1 to 65,535 carbons, in any order. It's refused if one is repeated, has a negative time, or doesn't elute after the lighter ones. Any of those is the reason given, even if an alkane is missing too.
@@ -28,14 +30,16 @@
 - If a run already has a compound at the same index, adding it succeeds and changes nothing. At another index it's rejected with the recorded one, whatever the spread would be. A batch's earlier accepted rows count as recorded, and a rejected measurement is never recorded.
 - Measurements with no run, which include all that earlier versions saved, are unlabelled. Only their count, range and mean are known, so an entry's can only be withdrawn together.
 - A phase's runs, a run's measurements and an entry's measurements are listed in the byte order of names. A run with no measurements isn't listed.
-- Names are cleaned to list or withdraw a run, or to withdraw a compound from one. To list an entry or withdraw its unlabelled measurements, its name has to be exactly as a search gives it.
+- Names are cleaned to list or withdraw a run, or to withdraw a compound from one. To list an entry, rename it or withdraw its unlabelled measurements, its name has to be exactly as a search gives it.
 - A withdrawal returns what it took out, and fails with `NothingMatches` if there's nothing. An entry with no measurement left is gone, but its phase stays. Rejected measurements stay out, and they and withdrawn ones are judged afresh if they're added again.
+- A rename's new name is cleaned as when adding. If it's then the old name, the entry is returned and nothing is saved. The old name isn't remembered, so a later measurement under it starts a new entry, even in a run that's sent again.
+- A rename that's refused gives the first of these reasons that applies: a run with both names at different indices (the first such run in byte order), the spread of the two entries together, or a count or total over 64 bits.
 - Compound names keep their case, since n-butylaniline isn't N-butylaniline. So "Limonene" and "limonene" are two entries, and the tolerance doesn't apply between them.
 - A phase has to be added before it's used. Adding to an unknown phase or searching one fails with `UnknownPhase`, so that a typo isn't taken for "no candidates".
 - Phase names ignore case, and keep the spelling that was added first, including its inner white space. All names lose their outer spaces, are put in Unicode's NFC form, and can't be blank. A blank name fails a whole batch, and none of it is saved.
 - Candidates at the same distance are in the byte order of their names.
 - A phase file that's damaged, or has a field that this version doesn't know, is never overwritten. Calls on that phase, and `phase_names`, fail with `DamagedFile`. Other files in the folder are ignored.
 - A phase's file has no checksum, so it can be mended by hand. A wrong total that's still within the entry's range is believed, unless the entry is in some run. Then it has to agree with its `sources` in the file.
-- If a phase's file was rewritten more tightly than the library lays it out, a withdrawal saves it with no spaces or spare zeros, so that it doesn't grow. The next measurement that's added lays it out as usual.
+- If a phase's file was rewritten more tightly than the library lays it out, a withdrawal saves it with no spaces or spare zeros, so that it doesn't grow. The next measurement that's added, or the next rename, lays it out as usual.
 - A change that would take a file over the size cap fails with an `io.Error` of `:too_large`, and one that can't get the lock within `max_wait` with `:busy`. Neither changes anything, and nor does any other failure but an `io.Error` of `:other`.
 - When a change ends, the writer that's next in line goes ahead of that writer's following change. The others who are waiting are in no set order.
