@@ -16,7 +16,7 @@ pub type Entry {
 
 pub Entry is Json
 
-// Why a measurement wasn't merged.
+// Why a measurement, or a renamed entry, wasn't merged.
 // - `too_wide`: the entry would have had this spread, which is over the phase's tolerance.
 // - `overflow`: the entry's count or total wouldn't fit in 64 bits.
 // - `index_differs`: its run already has the compound, at this other index.
@@ -69,6 +69,24 @@ pub fn merge(before: Entry?, measured: Index, tolerance: Width) -> Entry fails R
   count = entry.count.checked_add(1) else fail :overflow
   total = entry.total.checked_add(measured) else fail :overflow
   Entry { count, lowest, highest, total }
+}
+
+// Returns the entry that has the measurements of both, or none if neither has any.
+pub fn combine(a: Entry?, b: Entry?, tolerance: Width) -> Entry? fails Rejection {
+  ours = a else return b
+  theirs = b else return a
+  refuse_too_wide(ours, theirs, tolerance)
+  Entry {
+    count: ours.count.checked_add(theirs.count) else fail :overflow,
+    lowest: min(ours.lowest, theirs.lowest),
+    highest: max(ours.highest, theirs.highest),
+    total: ours.total.checked_add(theirs.total) else fail :overflow,
+  }
+}
+
+pub fn refuse_too_wide(a: Entry, b: Entry, tolerance: Width) fails Rejection {
+  spread = max(a.highest, b.highest) - min(a.lowest, b.lowest)
+  if spread > tolerance { fail :too_wide(spread, tolerance) }
 }
 
 // Whether the measurement is too far from one that was accepted, or the entry has no room for it.

@@ -1,9 +1,11 @@
 // The entries of one stationary phase.
 
 import json { Json }
-import ./entry { Entry, Rejection, is_merged, is_reason, merge, must_reject }
+import ./entry {
+  Entry, Rejection, combine, is_merged, is_reason, merge, must_reject, refuse_too_wide,
+}
 import ./names { BlankName }
-import ./sources { Sources, adds_up, order_is_ignored }
+import ./sources { RunDiffers, Sources, adds_up, join_runs, order_is_ignored }
 import ./units { Index, Width }
 
 // `entries` has each compound's entry, by the compound's name. `sources` only has the compounds
@@ -149,6 +151,30 @@ fn Phase.remove(edit self, compound: Str, run: Str?) {
   remaining = parts.entry(@tolerance) catch _ { never }
   if remaining is some(entry) { @entries[compound] = entry } else { @entries.swap_remove(compound) }
   if parts.runs.size > 0 { @sources[compound] = parts }
+}
+
+// Moves a compound's measurements to another name, and returns the entry that's then there. It's
+// none if there's no such compound.
+internal fn Phase.rename(edit self, from: Str, to: Str) -> Entry? fails RunDiffers | Rejection {
+  entry = try @entries.get(from)
+  if from == to { return entry }
+
+  runs = join_runs(@runs_of(from), @runs_of(to))
+
+  // The whole entries are compared first, so that a rejection gives their whole spread.
+  if @entries.get(to) is some(other) { refuse_too_wide(entry, other, @tolerance) }
+  parts = Sources { unlabelled: combine(@unlabelled(from), @unlabelled(to), @tolerance), runs }
+  joined = parts.entry(@tolerance) else never
+
+  @entries.swap_remove(from)
+  @sources.swap_remove(from)
+  @entries[to] = joined
+  if parts.runs.size > 0 { @sources[to] = parts }
+  joined
+}
+
+fn Phase.runs_of(self, compound: Str) -> Map<Text, Index> {
+  @sources.get(compound)?.runs else Map()
 }
 
 // Returns the entries whose index is at most `window` from `measured`, closest first. Those at the

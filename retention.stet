@@ -15,10 +15,16 @@ import ./lock
 import ./names
 import ./phase
 import ./phase_files
+import ./sources
 import ./units
 
 // A phase's file is only written by the calls whose claims say what they save.
-claim never uses phase_files.save except [Library.add_phase, Library.add, Library.add_all]
+claim never uses phase_files.save except [
+  Library.add_phase,
+  Library.add,
+  Library.add_all,
+  Library.rename,
+]
 
 claim never uses phase_files.save_smaller except [
   Library.withdraw,
@@ -45,6 +51,7 @@ pub type Measurement = phase.Measurement
 pub type RunCount = phase.RunCount
 pub type Labelled = phase.Labelled
 pub type Breakdown = phase.Breakdown
+pub type RunDiffers = sources.RunDiffers
 
 pub type BlankName = names.BlankName
 pub type InvisibleCharacter = names.InvisibleCharacter
@@ -61,11 +68,13 @@ pub UnknownPhase is Shown {
   fn text(self) -> Text { "the library has no phase called {@name}" }
 }
 
-// The phase has no measurement that a withdrawal names.
+// The phase has no measurement that a withdrawal names, or no entry with a rename's old name.
 pub data NothingMatches {}
 
 pub NothingMatches is Shown {
-  fn text(self) -> Text { "the phase has no such measurement to withdraw" }
+  fn text(self) -> Text {
+    "the phase has no such measurement to withdraw or compound to rename"
+  }
 }
 
 // The phase is already in the library, with this other tolerance.
@@ -478,6 +487,30 @@ fn Library.take_out<T: Owned>(self, phase_name: Str, withdraw: pure fn(edit Phas
 
     phase_files.save_smaller(@folder, current)
     taken
+  })
+}
+
+// Moves all of a compound's measurements on that phase to `new_name`, and returns the entry under
+// that name once it's safely on the disk. `old_name` has to be exactly as a search gives it, and
+// `new_name` is cleaned as when adding.
+//
+// If the new name has an entry, the two become one, unless a run has them at different indices or
+// they don't fit the tolerance together. A run that has both at the same index counts once.
+pub fn Library.rename(self, phase_name: Str, old_name: Str, new_name: Str) -> Entry
+    fails NothingMatches | RunDiffers | Rejection | UnknownPhase | BlankName | DamagedFile | io.Error
+    uses files, tasks {
+  tidy_name = names.tidy_compound(new_name)
+  lock.hold(@folder, @max_wait, () => {
+    var current = @phase(phase_name)
+    renamed = current.rename(old_name, tidy_name)
+    if renamed is not none and tidy_name != old_name {
+      phase_files.save(@folder, current)
+    } else {
+      // An earlier try may have renamed it, and then failed before that was safely on the disk.
+      phase_files.sync(@folder, current.name)
+    }
+
+    renamed else fail NothingMatches {}
   })
 }
 

@@ -10,6 +10,31 @@ pub data Sources { unlabelled: Entry?, runs: Map<Text, Index> }
 
 pub Sources is Json
 
+// Two entries can't become one, since a run has them at different indices and could only keep one.
+pub data RunDiffers { run: Text, under_old_name: Index, under_new_name: Index }
+
+pub RunDiffers is Shown {
+  fn text(self) -> Text {
+    "run {@run} has the old name at {@under_old_name}, and the new name at {@under_new_name}"
+  }
+}
+
+// Returns the runs that an entry has once `moved` joins those that it `kept`. A run that's in both
+// at the same index was sent twice, and counts once.
+pub fn join_runs(moved: Map<Text, Index>, take kept: Map<Text, Index>) -> Map<Text, Index>
+    fails RunDiffers {
+  var joined = kept
+  for run in moved.keys().sorted() {
+    index = moved[run]
+    recorded = joined.get_or_insert(run, index)
+    if recorded != index {
+      fail RunDiffers { run, under_old_name: index, under_new_name: recorded }
+    }
+  }
+
+  joined
+}
+
 // Returns the entry that these measurements make, or none if there aren't any. It can't fail if
 // they're all from one entry that kept to the tolerance.
 pub fn Sources.entry(self, tolerance: Width) -> Entry? fails Rejection {
