@@ -3,7 +3,7 @@
 
 import grants { fake_folder }
 import retention {
-  Entry, Index, IndexUnits, Library, Measurement, NothingMatches, Outcome, Rejection,
+  Entry, Index, IndexUnits, Library, Measurement, NothingMatches, Outcome, Rejection, RunDiffers,
 }
 import system { FakeDisk }
 
@@ -43,6 +43,7 @@ type Step =
   | add(Column, Compound, Near, Run?)
   | add_all(Column, Batch, Run?)
   | withdraw(Column, Withdrawal)
+  | rename(Column, Compound, Compound)
   | search(Column, Near, Near)
 
 type Steps = List<Step> where it.size <= 30
@@ -58,6 +59,12 @@ type Answer =
   | overflow
   | index_differs(Int)
   | already_recorded(Summary)
+
+type RenameAnswer =
+  | renamed(Summary)
+  | nothing_matches
+  | run_differs(Text, Int, Int)
+  | refused(Answer)
 
 // A candidate's distance, compound, spread and entry.
 type Row = (Int, Text, Int, Summary)
@@ -113,6 +120,32 @@ fn Withdrawal.names(self, one: Accepted) -> Bool {
   }
 }
 
+fn model_rename(edit accepted: List<Accepted>, column: Column, from: Str, to: Str) -> RenameAnswer {
+  moved = accepted.filter(one => one.column == column and one.compound == from)
+  if moved.is_empty() { return :nothing_matches }
+
+  var after = accepted.filter(one => not moved.has(one))
+  for one in moved.sorted_by(each_one => each_one.run else "") {
+    twin = after.first_where(other => {
+      other.column == column and other.compound == to and other.run == one.run
+    })
+
+    if one.run is some(run) and twin is some(other) {
+      if other.value != one.value { return :run_differs(run, one.value, other.value) }
+    } else {
+      after.push(Accepted { ..one, compound: to })
+    }
+  }
+
+  values = values_of(after, column, to)
+  if spread_of(values) > column.tolerance {
+    return :refused(:too_wide(spread_of(values), column.tolerance))
+  }
+
+  accepted = after
+  :renamed(summary_of(values))
+}
+
 fn listing_of(some_accepted: [Accepted]) -> List<(Text, Int)> {
   some_accepted.map(one => (one.compound, one.value)).sorted()
 }
@@ -153,6 +186,19 @@ fn real_add(library: Library, column: Column, compound: Str, value: Int, run: St
   }
 
   answer_of(:merged(entry))
+}
+
+fn real_rename(library: Library, column: Column, from: Str, to: Str) -> RenameAnswer {
+  entry = library.rename(column.name, from, to) catch e {
+    return match e {
+      NothingMatches(_) => :nothing_matches
+      RunDiffers(at) => :run_differs(at.run, at.under_old_name.units, at.under_new_name.units)
+      Rejection(reason) => :refused(answer_of(:rejected(reason)))
+      else => fail e
+    }
+  }
+
+  :renamed(real_summary(entry))
 }
 
 fn real_search(library: Library, column: Column, measured: Int, window: Int) -> List<Row> {
@@ -242,6 +288,12 @@ fn check_steps(steps: [Step]) {
 
         check_listings(library, accepted, column)
       }
+      :rename(column, from, to) => {
+        // The old name isn't cleaned.
+        expect real_rename(library, column, from.typed, to.typed)
+          == model_rename(edit accepted, column, from.typed, to.stored)
+        check_listings(library, accepted, column)
+      }
       :search(column, measured, window) => {
         expect real_search(library, column, measured, window)
           == model_search(accepted, column, measured, window)
@@ -266,5 +318,23 @@ test "it agrees after withdrawals from a busy phase" (
   check_steps(
     List.filled_by(6, at => Step.add_all(:polar, batches[at], runs[at]))
       + withdrawals.map(what => Step.withdraw(:polar, what))
+  )
+}
+
+// With only two values to choose from, a run often has both names at the same index.
+test "it agrees after renames on a busy phase" (
+  batches: [Batch; 4],
+  renames: [(Compound, Compound); 4],
+  withdrawal: Withdrawal,
+) {
+  runs: List<Run?> = [none, :upper, :lower, :spaced]
+  values = each(2, 17)
+  check_steps(
+    List.filled_by(4, at => {
+      batch = batches[at].map(((compound, value)) => (compound, Near(value % values)))
+      Step.add_all(:polar, Batch(batch), runs[at])
+    })
+      + renames.map(((from, to)) => Step.rename(:polar, from, to))
+      + [Step.withdraw(:polar, withdrawal)]
   )
 }
