@@ -1,9 +1,10 @@
 // An analyst mends a compound's name.
 
 import grants { fake_folder }
+import io
 import retention {
-  BlankName, Entry, Index, Library, Measurement, NothingMatches, Rejection, RunDiffers,
-  UnknownPhase,
+  BlankName, DamagedFile, Entry, Index, IndexUnits, Library, Measurement, NothingMatches, Rejection,
+  RunDiffers, UnknownPhase,
 }
 import system { FakeDisk }
 
@@ -133,4 +134,67 @@ test "a run that was sent again under the old name still counts once" {
   expect library.add("DB-5", "limonen", 1030, run: "A").count == 1
   expect library.rename("DB-5", "limonen", "limonene") == first
   expect listing(library, "A") == [("limonene", 1030)]
+}
+
+test "a total or a count that wouldn't fit is rejected, but a run that's in both only counts once" {
+  largest = Index(IndexUnits.units(Int.max_value()))
+  Fs.write_file(db5_file, """
+    \{"name": "DB-5", "tolerance": 10, "entries": \{
+      "air": \{"count": {Int.max_value()}, "lowest": 0, "highest": 0, "total": 0}}}
+    """)
+
+  run = each(none, some("B"))
+  library = library_with([
+    ("gas", 0, run),
+    ("pitch", largest, run),
+    ("tar", largest, each(none, some("C"))),
+    ("soot", largest, "A"),
+    ("Soot", largest, "A"),
+  ])
+
+  before = copy Fs.files
+  expect library.rename("DB-5", "gas", "air") fails Rejection.overflow
+  expect library.rename("DB-5", "pitch", "tar") fails Rejection.overflow
+  expect Fs.files == before
+  expect numbers_of(library.rename("DB-5", "Soot", "soot")) == (1, largest, largest, largest)
+}
+
+test "a phase with no runs is saved as if the name had been right all along" {
+  _ = library_with([("limonene", 1030, none), ("limonene", 1034, none)])
+  expected = copy Fs.files[db5_file]
+  fake_folder().remove(db5_file)
+
+  library = library_with([("limonen", 1030, none), (each("limonen", "limonene"), 1034, none)])
+  _ = library.rename("DB-5", "limonen", "limonene")
+  expect Fs.files[db5_file] == expected
+}
+
+test "an entry that was saved with nothing visible in its name can be given one" {
+  Fs.write_file(db5_file, """
+    \{"name": "DB-5", "tolerance": 10.00, "entries": \{
+      "\u{200b}": \{"count": 1, "lowest": 1030.00, "highest": 1030.00, "total": 1030.00}}}
+    """)
+
+  library = library_with([])
+  expect library.rename("DB-5", "\u{200b}", "\u{200b}") fails BlankName {}
+  expect library.rename("DB-5", "\u{200b}", "limonene").index() == 1030
+}
+
+test "the size cap, a busy library and a damaged file are reported as when adding" {
+  library = library_with([("limonen", 1030, "A")])
+  before = copy Fs.files
+  full = Library.open(fake_folder().with_max_file_size(Fs.files[db5_file].size))
+  expect full.rename("DB-5", "limonen", "limonene") fails io.Error { reason: :too_large, .. }
+  expect full.rename("DB-5", "limonen", "limonen").count == 1
+  fake_folder().with_open("library.lock", file => {
+    file.lock(:exclusive)
+    expect library.rename("DB-5", "limonen", "limonene") fails io.Error { reason: :busy, .. }
+  })
+
+  expect Fs.files == before
+  expect full.rename("DB-5", "limonen", "Limonen").count == 1
+
+  Fs.write_file(db5_file, "[]")
+  expect library.rename("DB-5", "Limonen", "limonene") fails DamagedFile { .. }
+  expect Fs.files[db5_file] == "[]".bytes
 }
