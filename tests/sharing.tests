@@ -210,7 +210,15 @@ test "a saved measurement isn't reported as :busy because its lock's file didn't
   expect entry.count == 1 and library.phase("DB-5").entries["limonene"] == entry
 }
 
-type Change = one | batch | new_phase | run | withdraw_one | withdraw_run | withdraw_unlabelled
+type Change =
+  | one
+  | batch
+  | new_phase
+  | run
+  | withdraw_one
+  | withdraw_run
+  | withdraw_unlabelled
+  | rename
 
 // Opens a library that has something for each kind of withdrawal to take out.
 fn open_with_mistakes() -> Library {
@@ -230,10 +238,11 @@ fn Change.make(self, library: Library) {
     :withdraw_one => { _ = library.withdraw("DB-5", "limonene", run: "Z") }
     :withdraw_run => { _ = library.withdraw_run("DB-5", "Z") }
     :withdraw_unlabelled => { _ = library.withdraw_unlabelled("DB-5", "linalool") }
+    :rename => { _ = library.rename("DB-5", "linalool", "linalol") }
   }
 }
 
-// A withdrawal that's tried again finds nothing, if an earlier try got far enough.
+// A withdrawal or a rename that's tried again finds nothing, if an earlier try got far enough.
 fn Change.make_unless_done(self, library: Library) {
   @make(library) catch NothingMatches(_) {}
 }
@@ -378,4 +387,99 @@ test "withdrawals at the same time as an add take out only what they name" {
   _ = simulate(only: [], () => tasks.map(changes, change => change.make(open())))
   expect open().search("DB-5", 1030, 100).map(one => (one.index, one.count))
     == [(1032, 1), (1099, 2)]
+}
+
+// Opens a library that has limonene under two names, each in a run and unlabelled.
+fn open_with_two_names() -> Library {
+  library = open()
+  library.add_phase("DB-5", 10)
+  _ = library.add("DB-5", "limonen", 1028, run: "A")
+  _ = library.add("DB-5", "limonen", 1029)
+  _ = library.add("DB-5", "limonene", 1031, run: "B")
+  _ = library.add("DB-5", "limonene", 1032)
+  library
+}
+
+fn mend_name(library: Library) {
+  _ = library.rename("DB-5", "limonen", "limonene") catch NothingMatches(_) {}
+}
+
+fn counts() -> List<(Text, Int)> {
+  open().search("DB-5", 1030, 100).map(one => (one.compound, one.count)).sorted()
+}
+
+test "a rename happens wholly or not at all, and one that succeeds outlives a power cut"
+    with Notebook = Tally {} {
+  library = open_with_two_names()
+  before = all_phases()
+  simulate(() => sim.with_crashes(() => {
+    mend_name(library) catch io.Error(_) { return }
+    Notebook.note_success()
+  }))
+
+  Disk.restart(Sim.below(9))
+  expect (counts() == [("limonene", 4)] and open().phase("DB-5").runs().size == 2)
+    or (Notebook.successes == 0 and all_phases() == before)
+}
+
+test "a rename whose first try failed outlives a power cut once a later one has seen it" {
+  library = open_with_two_names()
+  simulate(replay: "error(Disk.sync_yielding, 2, failed(other))", () => {
+    expect library.rename("DB-5", "limonen", "limonene") fails io.Error { reason: :other, .. }
+  })
+
+  if each(true, false) {
+    expect library.rename("DB-5", "limonen", "limonene") fails NothingMatches {}
+  } else {
+    expect library.rename("DB-5", "limonene", "limonene").count == 4
+  }
+
+  Disk.restart(each(0..9))
+  expect counts() == [("limonene", 4)]
+}
+
+test "a rename at the same time as adds under both names loses nothing" {
+  _ = open_with_two_names()
+  (_, under_old_name, _) = simulate(only: [], () => {
+    tasks.all(
+      () => open().rename("DB-5", "limonen", "limonene"),
+      () => open().add("DB-5", "limonen", 1030, run: "C"),
+      () => open().add("DB-5", "limonene", 1030, run: "D"),
+    )
+  })
+
+  if under_old_name.count == 1 {
+    expect counts() == [("limonen", 1), ("limonene", 5)]
+  } else {
+    expect counts() == [("limonene", 6)]
+  }
+}
+
+test "of a rename and a measurement that only fit one at a time, just one is accepted" {
+  _ = open_with_two_names()
+  (is_renamed, is_added) = simulate(
+    only: [],
+    () => tasks.all(
+      () => {
+        _ = open().rename("DB-5", "limonen", "limonene") catch Rejection(_) { return false }
+        true
+      },
+      () => offer("limonene", 1040),
+    ),
+  )
+
+  expect is_renamed != is_added
+  expect counts() == if is_renamed { [("limonene", 4)] } else { [("limonen", 2), ("limonene", 3)] }
+}
+
+test "two analysts who rename in opposite directions leave one entry with every measurement" {
+  _ = open_with_two_names()
+  _ = simulate(only: [], () => {
+    tasks.all(
+      () => open().rename("DB-5", "limonen", "limonene"),
+      () => open().rename("DB-5", "limonene", "limonen"),
+    )
+  })
+
+  expect counts() is [("limonen" | "limonene", 4)]
 }
