@@ -96,6 +96,7 @@ fn large_library_works(folder: Path) {
 
   pasted = "compound{"\u{a0}\u{200b}".repeat(1 << 20)}0"
   check(library.add("DB-5", pasted, 1000).count == 3, "a very long pasted name finds its entry")
+  check(library.rename("DB-5", "compound 1", pasted).count == 4, "so does a rename to that name")
 }
 
 // The run nearly fills the 64 MiB.
@@ -135,6 +136,22 @@ fn most_measured_entry_works(folder: Path) {
   check(phase.measurements_of("limonene")?.labelled.size == runs - 1, "the entry lists them too")
 }
 
+// Two names are in a million runs each, and share half of them.
+fn largest_rename_works(folder: Path) {
+  runs = 1_000_000
+  entry = "\{\"count\":{runs},\"lowest\":1030,\"highest\":1030,\"total\":{1030 * runs}}"
+  early = List.filled_by(runs, n => "\"run number {n}\":1030").join(",")
+  late = List.filled_by(runs, n => "\"run number {n + runs / 2}\":1030").join(",")
+  contents = `{"name":"DB-5","tolerance":10,`
+    + "\"entries\":\{\"limonen\":{entry},\"limonene\":{entry}},"
+    + "\"sources\":\{\"limonen\":\{\"runs\":\{{early}}},\"limonene\":\{\"runs\":\{{late}}}}}"
+
+  library = Library.open(grants.writable(folder).with_max_file_size(64 << 20))
+  io.save("{folder}/phase-db-5-d464e65579eedece.json", contents)
+  check(library.rename("DB-5", "limonen", "limonene").count == 1_500_000, "each run counts once")
+  check(library.search("DB-5", 1030, 5).map(one => one.compound) == ["limonene"], "one is left")
+}
+
 // The run has every alkane that a ladder can have, heaviest first, except the last but one.
 fn longest_ladder_works(folder: Path) {
   library = Library.open(grants.writable(folder))
@@ -157,6 +174,7 @@ fn main() {
     large_library_works("{top}/large")
     large_run_works("{top}/large-run")
     most_measured_entry_works("{top}/most-measured")
+    largest_rename_works("{top}/rename")
     longest_ladder_works("{top}/ladder")
   })
 }
