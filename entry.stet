@@ -73,6 +73,8 @@ pub fn merge(before: Entry?, measured: Index, tolerance: Width) -> Entry fails R
 
 // Returns the entry that has the measurements of both, or none if neither has any.
 pub fn combine(a: Entry?, b: Entry?, tolerance: Width) -> Entry? fails Rejection {
+  claim if succeeds { is_combined(a, b, result) }
+
   ours = a else return b
   theirs = b else return a
   refuse_too_wide(ours, theirs, tolerance)
@@ -128,4 +130,15 @@ pub spec fn is_merged(before: Entry?, measured: Index, after: Entry) -> Bool {
       and after.lowest == measured
       and after.highest == measured
   }
+}
+
+// Whether `whole` stands for all the measurements in `a` and in `b`.
+pub spec fn is_combined(a: Entry?, b: Entry?, whole: Entry?) -> Bool {
+  ours = a else return whole == b
+  theirs = b else return whole == a
+  whole is some(both)
+    and both.count == ours.count + theirs.count
+    and both.total.units == ours.total.units + theirs.total.units
+    and both.lowest == min(ours.lowest, theirs.lowest)
+    and both.highest == max(ours.highest, theirs.highest)
 }

@@ -2,10 +2,10 @@
 
 import json { Json }
 import ./entry {
-  Entry, Rejection, combine, is_merged, is_reason, merge, must_reject, refuse_too_wide,
+  Entry, Rejection, combine, is_combined, is_merged, is_reason, merge, must_reject, refuse_too_wide,
 }
 import ./names { BlankName }
-import ./sources { RunDiffers, Sources, adds_up, join_runs, order_is_ignored }
+import ./sources { RunDiffers, Sources, adds_up, is_within, join_runs, only_in, order_is_ignored }
 import ./units { Index, Width }
 
 // `entries` has each compound's entry, by the compound's name. `sources` only has the compounds
@@ -156,6 +156,14 @@ fn Phase.remove(edit self, compound: Str, run: Str?) {
 // Moves a compound's measurements to another name, and returns the entry that's then there. It's
 // none if there's no such compound.
 internal fn Phase.rename(edit self, from: Str, to: Str) -> Entry? fails RunDiffers | Rejection {
+  claim if fails or from == to or not (old @entries).has(from) { identical(self, old self) }
+  claim if from == to or not (old @entries).has(from) { succeeds and result == @entries.get(from) }
+  claim if fails RunDiffers(e) { is_difference(old self, from, to, e) }
+  claim if fails Rejection(reason) { is_misfit(old self, from, to, reason) }
+  claim if succeeds and from != to and (old @entries).has(from) {
+    result is some(joined) and @entries.get(to) == joined and has_renamed(old self, from, to, self)
+  }
+
   entry = try @entries.get(from)
   if from == to { return entry }
 
@@ -164,6 +172,14 @@ internal fn Phase.rename(edit self, from: Str, to: Str) -> Entry? fails RunDiffe
   // The whole entries are compared first, so that a rejection gives their whole spread.
   if @entries.get(to) is some(other) { refuse_too_wide(entry, other, @tolerance) }
   parts = Sources { unlabelled: combine(@unlabelled(from), @unlabelled(to), @tolerance), runs }
+  spec low = min(entry.lowest, @entries.get(to)?.lowest else entry.lowest).units
+  prove is_within(parts, low, low + @tolerance.units)
+  prove parts.count() == joined_count(self, from, to)
+  prove parts.total() == joined_total(self, from, to)
+  prove if not @entries.has(to) {
+    parts.count() == entry.count and parts.total() == entry.total.units
+  }
+
   joined = parts.entry(@tolerance) else never
 
   @entries.swap_remove(from)
@@ -359,6 +375,65 @@ pub spec fn keeps_the_rest(was: Phase, compound: Str, run: Str?, now: Phase) -> 
           or now.recorded(other, other_run) == was.recorded(other, other_run)
       }
     }
+}
+
+// Whether `now` is `was` with all of one compound's measurements under another name, beside any
+// that were there. Phase's own claim says that the entry is what they make it.
+pub spec fn has_renamed(was: Phase, from: Str, to: Str, now: Phase) -> Bool {
+  now.name == was.name
+    and now.tolerance == was.tolerance
+    and not now.entries.has(from)
+    and is_combined(was.unlabelled(from), was.unlabelled(to), now.unlabelled(to))
+    and (every run: Text {
+      now.recorded(to, run) == (was.recorded(from, run) else was.recorded(to, run))
+        and now.recorded(to, run) == (was.recorded(to, run) else was.recorded(from, run))
+    })
+    and (every other: Text {
+      other == from or other == to or now.entries.get(other) == was.entries.get(other)
+    })
+    and (every other: Text {
+      other == from or other == to or now.unlabelled(other) == was.unlabelled(other)
+    })
+    and every other: Text {
+      every run: Text {
+        other == from or other == to or now.recorded(other, run) == was.recorded(other, run)
+      }
+    }
+}
+
+// Whether the run does have the two names at these indices, and they differ.
+pub spec fn is_difference(was: Phase, from: Str, to: Str, reason: RunDiffers) -> Bool {
+  was.recorded(from, reason.run) == reason.under_old_name
+    and was.recorded(to, reason.run) == reason.under_new_name
+    and reason.under_old_name != reason.under_new_name
+}
+
+// Whether the two entries are too far apart, and `reason` has their true spread, or else their
+// counts or totals add up to more than 64 bits.
+pub spec fn is_misfit(was: Phase, from: Str, to: Str, reason: Rejection) -> Bool {
+  a = was.entries.get(from) else return false
+  b = was.entries.get(to) else return false
+  would_span = max(a.highest, b.highest).units - min(a.lowest, b.lowest).units
+  from != to and match reason {
+    :too_wide(spread, limit) =>
+      spread.units == would_span and limit == was.tolerance and spread > limit
+    :overflow => would_span <= was.tolerance.units
+      and max(joined_count(was, from, to), joined_total(was, from, to)) > Int.max_value()
+    :index_differs(_) => false
+  }
+}
+
+// The count and the total of two entries together, with a run that's in both counted once.
+pub spec fn joined_count(was: Phase, from: Str, to: Str) -> Int {
+  (was.entries.get(to)?.count else 0)
+    + (was.unlabelled(from)?.count else 0)
+    + only_in(was.runs_of(from).entry_list(), was.runs_of(to)).size
+}
+
+pub spec fn joined_total(was: Phase, from: Str, to: Str) -> Int {
+  (was.entries.get(to)?.total.units else 0)
+    + (was.unlabelled(from)?.total.units else 0)
+    + only_in(was.runs_of(from).entry_list(), was.runs_of(to)).sum(one => one.units)
 }
 
 // Whether `found` has each entry in the window once, and nothing else, closest first.

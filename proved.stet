@@ -68,6 +68,39 @@ pub fn add_and_withdraw(edit phase: Phase, compound: Str, run: Str, mistake: Ind
   proof same_measurements_same_entry(old phase, phase, compound)
 }
 
+// A rename to a name that's free always works, and renaming back undoes it.
+pub fn rename_and_undo(edit phase: Phase, compound: Str, mistake: Str) {
+  require phase.entries.has(compound), not phase.entries.has(mistake)
+  claim succeeds
+  claim phase.entries.get(compound) == (old phase).entries.get(compound)
+  claim not phase.entries.has(mistake)
+
+  _ = phase.rename(compound, mistake)
+  _ = phase.rename(mistake, compound)
+  proof same_measurements_same_entry(old phase, phase, compound)
+}
+
+// Whatever an analyst renames, and whether or not it's refused, no run loses an index that it had,
+// and no unlabelled measurement is lost or counted twice.
+pub fn rename_anything(edit phase: Phase, from: Str, to: Str) {
+  claim every compound: Text {
+    every run: Text {
+      if (old phase).recorded(compound, run) is some(index) {
+        phase.recorded(compound, run) == index or phase.recorded(to, run) == index
+      }
+    }
+  }
+
+  claim unlabelled_count(phase, from) + unlabelled_count(phase, to)
+    == unlabelled_count(old phase, from) + unlabelled_count(old phase, to)
+
+  _ = phase.rename(from, to)
+}
+
+spec fn unlabelled_count(phase: Phase, compound: Str) -> Int {
+  phase.unlabelled(compound)?.count else 0
+}
+
 spec fn count_of(phase: Phase, compound: Str) -> Int { phase.entries.get(compound)?.count else 0 }
 
 // Whether the compound's entry has the count, total, lowest and highest of these measurements.

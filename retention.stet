@@ -499,8 +499,58 @@ fn Library.take_out<T: Owned>(self, phase_name: Str, withdraw: pure fn(edit Phas
 pub fn Library.rename(self, phase_name: Str, old_name: Str, new_name: Str) -> Entry
     fails NothingMatches | RunDiffers | Rejection | UnknownPhase | BlankName | DamagedFile | io.Error
     uses files, tasks {
+  spec key = names.as_compound(new_name)
+  claim never uses files except [lock.hold, phase_files.load, phase_files.save, phase_files.sync]
+  claim before Library.phase(_, name) { name == phase_name and lock.is_held() }
+
+  // It's saved all at once, and then never reported as a failure.
+  claim phase_files.save.calls.size <= 1
+  claim if phase_files.save returned _ { succeeds }
+  claim before phase_files.save(_, now) {
+    lock.is_held()
+      and last Library.phase returned was
+      and was.entries.has(old_name)
+      and key != old_name
+      and phase.has_renamed(was, old_name, key, now)
+  }
+
+  // It only succeeds if the entry is then safely in the folder, under the new name.
+  claim if succeeds {
+    (last phase_files.save(_, saved) returned _ and saved.entries.get(key) == result)
+      or (last Library.phase returned was
+        and key == old_name
+        and was.entries.get(key) == result
+        and phase_files.sync(_, was.name) returned _)
+  }
+
+  // A refusal gives a true reason, and nothing is saved.
+  claim if phase_files.save called { succeeds or phase_files.save failed _ }
+  claim if fails NothingMatches(_) {
+    last Library.phase returned was and not was.entries.has(old_name)
+  }
+
+  claim if fails RunDiffers(reason) {
+    last Library.phase returned was and phase.is_difference(was, old_name, key, reason)
+  }
+
+  claim if fails Rejection(reason) {
+    last Library.phase returned was and phase.is_misfit(was, old_name, key, reason)
+  }
+
+  // Any other failure is for a blank name, or is passed on from the lock, the read or the save.
+  claim (fails BlankName) == names.is_blank_compound(new_name)
+  claim if fails and not names.is_blank_compound(new_name) { lock.hold failed _ }
+
   tidy_name = names.tidy_compound(new_name)
   lock.hold(@folder, @max_wait, () => {
+    claim succeeds
+      or fails NothingMatches
+      or fails RunDiffers(_)
+      or fails Rejection(_)
+      or Library.phase failed _
+      or phase_files.save failed _
+      or phase_files.sync failed _
+
     var current = @phase(phase_name)
     renamed = current.rename(old_name, tidy_name)
     if renamed is not none and tidy_name != old_name {
