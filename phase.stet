@@ -148,6 +148,10 @@ fn Phase.remove(edit self, compound: Str, run: Str?) {
     else Sources { unlabelled: @entries.get(compound), runs: Map() }
 
   if run is some(name) { parts.runs.swap_remove(name) } else { parts.unlabelled = none }
+
+  // What's left is within the old entry's range, so it can't be too wide.
+  spec low = @entries.get(compound)?.lowest.units else 0
+  prove is_within(parts, low, low + @tolerance.units)
   remaining = parts.entry(@tolerance) catch _ { never }
   if remaining is some(entry) { @entries[compound] = entry } else { @entries.swap_remove(compound) }
   if parts.runs.size > 0 { @sources[compound] = parts }
@@ -172,10 +176,12 @@ internal fn Phase.rename(edit self, from: Str, to: Str) -> Entry? fails RunDiffe
   // The whole entries are compared first, so that a rejection gives their whole spread.
   if @entries.get(to) is some(other) { refuse_too_wide(entry, other, @tolerance) }
   parts = Sources { unlabelled: combine(@unlabelled(from), @unlabelled(to), @tolerance), runs }
+
+  // The parts fit the tolerance, so all that can still fail is two entries' count or total.
   spec low = min(entry.lowest, @entries.get(to)?.lowest else entry.lowest).units
   prove is_within(parts, low, low + @tolerance.units)
   prove parts.count() == joined_count(self, from, to)
-  prove parts.total() == joined_total(self, from, to)
+    and parts.total() == joined_total(self, from, to)
   prove if not @entries.has(to) {
     parts.count() == entry.count and parts.total() == entry.total.units
   }

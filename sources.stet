@@ -86,6 +86,8 @@ pub fn Sources.entry(self, tolerance: Width) -> Entry? fails Rejection {
   var whole = @unlabelled
   for at, measured in labelled {
     invariant adds_up(whole, @unlabelled, labelled[..at])
+
+    // Each merge keeps to the tolerance, but nothing here has checked the unlabelled ones.
     invariant if whole is some(so_far) { so_far == @unlabelled or so_far.spread() <= tolerance }
 
     whole = merge(whole, measured, tolerance)
@@ -94,6 +96,7 @@ pub fn Sources.entry(self, tolerance: Width) -> Entry? fails Rejection {
   whole
 }
 
+// The count and the total of all the measurements, even if they wouldn't fit in an entry.
 pub spec fn Sources.count(self) -> Int { (@unlabelled?.count else 0) + @runs.size }
 
 pub spec fn Sources.total(self) -> Int {
