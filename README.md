@@ -1,6 +1,6 @@
 # retention
 
-A Stet package that builds and searches a library of gas chromatography retention indices, inside a folder that your program grants it. It converts retention times into indices by an alkane ladder, merges repeat measurements for each stationary phase, and rejects those that would spread an entry beyond the phase's tolerance. It records each measurement's run, so that a mistake can be withdrawn.
+A Stet package that builds and searches a library of gas chromatography retention indices, inside a folder that your program grants it. It converts retention times into indices by an alkane ladder, merges repeat measurements for each stationary phase, and rejects those that would spread an entry beyond the phase's tolerance. It records each measurement's run, so that a mistake can be withdrawn, and a misspelt compound can be renamed.
 
 ## Getting started
 From your project, add the package's folder:
@@ -50,6 +50,7 @@ demo/main.stet is a longer example to start from.
 | `library.withdraw_run(phase, run)` | Takes out a whole run, and returns its list of `Measurement { compound, index }`. |
 | `library.withdraw(phase, compound, run)` | Takes out one compound's measurement in one run, and returns that `Measurement`. |
 | `library.withdraw_unlabelled(phase, compound)` | Takes out all of a compound's measurements that have no run, and returns them as an `Entry`. |
+| `library.rename(phase, old_name, new_name)` | Moves a compound's measurements to another name, and returns the `Entry` that's then there. |
 | `library.search(phase, index, window)` | Returns the candidates at most `window` away on either side, closest first. Each has its `compound`, `distance`, `index`, `spread`, `lowest`, `highest` and `count`. |
 | `library.phase(name)` | Returns a snapshot of a phase, with its `tolerance`, `entries` and `search(index, window)`. |
 | `snapshot.runs()` | Lists the phase's runs, each with its `name` and `count`. |
@@ -81,6 +82,31 @@ Measurements that were rejected because of the mistake stay out, so send their r
 
 Measurements that were added with no run, or by an earlier version, are unlabelled. Only their count, range and mean are known, so `withdraw_unlabelled` takes out all of a compound's together.
 
+## Mending a misspelt name
+Rename the compound, on each phase that has the slip. Give the old name exactly as a search gives it. The new one is cleaned as when adding.
+
+```stet
+_ = library.add("DB-5", "limonen", 1030, run: "A")  // This should have been limonene.
+_ = library.add("DB-5", "limonene", 1032, run: "B")
+
+entry = library.rename("DB-5", "limonen", "limonene")
+Console.print("{entry.count} at {entry.index()}")  // 2 at 1031.00
+```
+
+Each measurement keeps its run and index, and unlabelled ones stay unlabelled. If the new name already has an entry, the two become one, and a run that has both names at the same index counts once. Renaming back doesn't part them again. The old name isn't remembered, so a later measurement under it starts a new entry.
+
+A rename that can't be made changes nothing:
+
+| It fails with | When |
+|-|-|
+| `BlankName` | Nothing is left of the new name once it's cleaned. |
+| `NothingMatches` | No entry has exactly the old name. |
+| `RunDiffers { run, under_old_name, under_new_name }` | That run has the two names at these different indices. Withdraw the wrong one, and rename again. |
+| `Rejection.too_wide(spread, tolerance)` | The two entries together would exceed the tolerance. Either they aren't one compound, or there's a mistake to withdraw first. |
+| `Rejection.overflow` | Their count or total together wouldn't fit in 64 bits. |
+
+An unknown phase, a damaged file, a busy library, the size cap and a failing disk are reported as when adding.
+
 ## Ladders with gaps
 A ladder needs every alkane from its lightest to its heaviest. Otherwise it's refused with `BadLadder.missing_alkane(carbons)`, which gives the lightest one that's missing.
 
@@ -89,37 +115,39 @@ If your lab runs only some alkanes, such as the even ones, pass `allow_gaps: tru
 ## Names
 An invisible character is one that Unicode calls default ignorable, such as a soft hyphen, a zero-width space or a byte-order mark. When a measurement is added, its compound's name loses all of those, and each stretch of white space becomes one ordinary space. It's then trimmed and put in NFC form, and the call fails with `BlankName` if nothing is left. Other look-alikes, such as different dashes, still make different names, and the tolerance doesn't apply between them. A run's name is cleaned in the same way and keeps its case, and `withdraw`, `withdraw_run` and `measurements_in` clean their names too.
 
-An entry that an earlier version saved under an uncleaned name keeps that name and its numbers, and searches still find it. New measurements go to the cleaned name and aren't compared with that entry, so a search may show both. To tell them apart, `measurements_of` and `withdraw_unlabelled` take a name exactly as a search gives it.
+An entry that an earlier version saved under an uncleaned name keeps that name and its numbers, and searches still find it. New measurements go to the cleaned name and aren't compared with that entry, so a search may show both. To tell them apart, `measurements_of`, `withdraw_unlabelled` and `rename` take a name exactly as a search gives it, and renaming such an entry joins it to its twin.
 
 A phase's name isn't cleaned. If a new one has an invisible character, `add_phase` fails with `InvisibleCharacter`, whose message gives the first one's code, such as U+FEFF. A phase that's already saved under such a name works as before, by the name that `phase_names` gives.
 
 ## The folder
 Each phase is one JSON file, and no file may exceed the size cap on your grant. At about 125 bytes an entry, 64 MiB holds half a million. Each call reads the phase's whole file, which takes a few tenths of a second at that size. So use `add_all` for a whole run, and a snapshot for many searches.
 
-A measurement with a run takes 21 bytes plus its run's name, so 64 MiB holds about two million with names of ten letters. An entry's first such measurement takes another 40 bytes plus the compound's name, and an entry that also has unlabelled ones takes about 130 more. A withdrawal makes the file smaller, so it works at the size cap. NOTES.md has an exception for some files that were written by hand.
+A measurement with a run takes 21 bytes plus its run's name, so 64 MiB holds about two million with names of ten letters. An entry's first such measurement takes another 40 bytes plus the compound's name, and an entry that also has unlabelled ones takes about 130 more. A withdrawal makes the file smaller, so it works at the size cap. The one limit is a file that was rewritten by hand without spaces, and has numbers with exponents, such as 1e3, or an entry whose spread is in the thousands. That may grow, and the withdrawal then only goes ahead if it fits under the cap.
 
 The version before runs can still use a phase that has none. It refuses one that has any with `DamagedFile`, and so does its `phase_names`, so update every program that shares the folder.
 
 Several programs may share a folder, and writers take turns by locking library.lock and library.next. Never delete library.lock while a program may be writing, or an accepted measurement can be lost. It can't go stale, since a lock ends with its process. If they run as different users, grant it with `grants.writable(path, new_files: :default)`, and use a umask that lets them write each other's files.
 
-If a change fails with an `io.Error` of `:other`, as from a failing disk, it may still have been saved. Sending a run again is safe, and a withdrawal that was saved fails with `NothingMatches` the second time. But trying again with no run could count a measurement twice. The entry's count will tell you, unless someone else is changing it too. After any other failure, such as `:busy`, nothing has changed.
+If a change fails with an `io.Error` of `:other`, as from a failing disk, it may still have been saved. Sending a run again is safe, and a withdrawal or a rename that was saved fails with `NothingMatches` the second time. But trying again with no run could count a measurement twice. The entry's count will tell you, unless someone else is changing it too. After any other failure, such as `:busy`, nothing has changed.
 
 ## What's proved
 - A peak between the ladder's alkanes with n and n+1 carbons gets an index from 100n to 100(n+1). It's the linear interpolation, to the nearest hundredth, and a tie goes to the even one.
 - Unless gaps are allowed, every index comes from two such alkanes, since a ladder that's accepted has no gap, whether it's from a list, CSV text or a file.
 - `Ladder.new` refuses a list for a missing alkane exactly when gaps aren't allowed and a gap is its only fault, and gives the lightest one that's missing.
 - A peak is refused exactly when it's before the ladder's first alkane or after its last.
-- After any adds and withdrawals, an entry's count, range and mean are those of its measurements in runs and its unlabelled ones together, and the mean is rounded in the same way. Its index lies between the lowest and the highest, and their spread never exceeds the phase's tolerance.
+- After any adds, withdrawals and renames, an entry's count, range and mean are those of its measurements in runs and its unlabelled ones together, and the mean is rounded in the same way. Its index lies between the lowest and the highest, and their spread never exceeds the phase's tolerance.
 - Once `add` has read the phase, it rejects a measurement exactly when its run has the compound at another index, or else lacks it and it would exceed the tolerance or overflow the entry's 64-bit count or total. It then gives the true reason, and saves nothing. If the run has it at the same index, it saves nothing, and returns the entry after a sync. Otherwise it saves the phase that it read with just that measurement added, under its run or with the unlabelled ones, and returns the entry.
 - However often a compound is sent in one run, its count goes up by at most one.
 - `add_all` judges each measurement by the same rule, against the entry and run that the earlier ones left, and each outcome has that reason or the entry. One save holds all of those entries and the run's new measurements, and changes no other entry or run.
 - Both keep a compound and a run under their names with no invisible characters or outer spaces, with one ordinary space for each stretch of white space, in NFC form, and otherwise as they were typed.
 - A withdrawal returns just what it names, and makes one save of the phase that it read, without that and with every other measurement. It only fails with `NothingMatches` if the phase has no such measurement. Adding a measurement in a run and then withdrawing it leaves its entry exactly as it was.
+- A rename makes one save of the phase that it read, with the old name gone and its measurements under the cleaned new name, beside any that were there. Each keeps its run and index, the unlabelled ones stay unlabelled, and no other compound changes. It returns the saved entry. If the names are the same, it saves nothing, and returns the entry after a sync.
+- A rename only fails with `NothingMatches` if no entry has the old name, with `RunDiffers` if that run has the two names at those different indices, and with a `Rejection` if the two entries together would have that spread, over the tolerance, or would overflow. It then saves nothing. Renaming to a name with no entry is never refused in those last two ways, and renaming back to the first name, if that was clean, leaves the entry exactly as it was.
 - `measurements_in` lists each of a run's measurements once, and no others, in order of name.
 - `add_phase` only saves if it found no file for that phase and was given a name with no invisible character. It only succeeds if it saved or found the phase with that tolerance.
 - Once its save has succeeded, a change is never reported as failed.
 - A search returns each entry of the requested phase that's within the window, once, and no others, with its true spread. They're closest first, and then in order of name.
-- `add`, `add_all`, `add_phase`, `search` and the withdrawals refuse nothing else. Any other failure is for a blank name, an invisible character in a new phase's name or a differing tolerance, or is passed on from locking, reading or saving, as an unknown phase is.
+- `add`, `add_all`, `add_phase`, `search`, `rename` and the withdrawals refuse nothing else. Any other failure is for a blank name, an invisible character in a new phase's name or a differing tolerance, or is passed on from locking, reading or saving, as an unknown phase is.
 - If a phase's file has the bytes that were saved, it reads back as the same phase. A file that can't be read is never taken for a missing one.
 
 Each of these is about one call, and the phase that it read. They stop at the grant's reads and saves, and rely on Stet's JSON and Unicode libraries.
@@ -127,8 +155,8 @@ Each of these is about one call, and the phase that it read. They stop at the gr
 ## What's only tested or checked at run time
 - Staying inside the folder is checked on every file operation by the grant. The compiler checks that the library's calls reach files in no other way. It's tested with `..`, absolute paths and symbolic links.
 - Each phase file is checked against the rules for ranges and tolerance, and each entry against its runs, whenever it's read. An edit or damage that keeps to those rules isn't noticed, and gives wrong answers.
-- That no accepted measurement is lost is only tested, for `add`, `add_all`, `add_phase` and the withdrawals, with several writers at once, crashes, disk faults and a power cut. It's proved that each takes the lock before it reads and saves, but not that the lock keeps other writers out.
+- That no accepted measurement is lost is only tested, for `add`, `add_all`, `add_phase`, `rename` and the withdrawals, with several writers at once, crashes, disk faults and a power cut. It's proved that each takes the lock before it reads and saves, but not that the lock keeps other writers out.
 - That a withdrawal doesn't enlarge a file is only tested. When it has to write one without spaces, it checks on every call that the bytes read back as the same phase.
 - `runs`, the labelled measurements that `measurements_of` lists, the range of the unlabelled ones after a batch with no run, and that an earlier version refuses a phase with runs are only tested.
-- That a new phase, a run that's sent again and a withdrawal outlive a power cut, and that only `:other` can leave a failed change saved, are only tested, on a simulated disk.
-- Reading CSV and rounding its times, allowing gaps in CSV, the other reasons that a bad ladder is given, which names mean the same phase and which file that has, which invisible character is reported, that an earlier version's uncleaned names are still found, `phase_names`, the size cap, and the length and order of waits for the lock are only tested. One test compares the whole library with a plain list of measurements.
+- That a new phase, a run that's sent again, a withdrawal and a rename outlive a power cut, and that only `:other` can leave a failed change saved, are only tested, on a simulated disk.
+- Reading CSV and rounding its times, allowing gaps in CSV, the other reasons that a bad ladder is given, which names mean the same phase and which file that has, which invisible character is reported, which run a refused rename reports if several differ, that a differing run is reported ahead of a `Rejection`, that an earlier version's uncleaned names are still found, `phase_names`, the size cap, and the length and order of waits for the lock are only tested. One test compares the whole library with a plain list of measurements.
