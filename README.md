@@ -131,32 +131,57 @@ Several programs may share a folder, and writers take turns by locking library.l
 If a change fails with an `io.Error` of `:other`, as from a failing disk, it may still have been saved. Sending a run again is safe, and a withdrawal or a rename that was saved fails with `NothingMatches` the second time. But trying again with no run could count a measurement twice. The entry's count will tell you, unless someone else is changing it too. After any other failure, such as `:busy`, nothing has changed.
 
 ## What's proved
+Ladders:
 - A peak between the ladder's alkanes with n and n+1 carbons gets an index from 100n to 100(n+1). It's the linear interpolation, to the nearest hundredth, and a tie goes to the even one.
-- Unless gaps are allowed, every index comes from two such alkanes, since a ladder that's accepted has no gap, whether it's from a list, CSV text or a file.
+- Unless gaps are allowed, every index comes from two such alkanes, whether the ladder is from a list, CSV text or a file.
 - `Ladder.new` refuses a list for a missing alkane exactly when gaps aren't allowed and a gap is its only fault, and gives the lightest one that's missing.
 - A peak is refused exactly when it's before the ladder's first alkane or after its last.
-- After any adds, withdrawals and renames, an entry's count, range and mean are those of its measurements in runs and its unlabelled ones together, and the mean is rounded in the same way. Its index lies between the lowest and the highest, and their spread never exceeds the phase's tolerance.
-- Once `add` has read the phase, it rejects a measurement exactly when its run has the compound at another index, or else lacks it and it would exceed the tolerance or overflow the entry's 64-bit count or total. It then gives the true reason, and saves nothing. If the run has it at the same index, it saves nothing, and returns the entry after a sync. Otherwise it saves the phase that it read with just that measurement added, under its run or with the unlabelled ones, and returns the entry.
-- However often a compound is sent in one run, its count goes up by at most one.
-- `add_all` judges each measurement by the same rule, against the entry and run that the earlier ones left, and each outcome has that reason or the entry. One save holds all of those entries and the run's new measurements, and changes no other entry or run.
-- Both keep a compound and a run under their names with no invisible characters or outer spaces, with one ordinary space for each stretch of white space, in NFC form, and otherwise as they were typed.
-- A withdrawal returns just what it names, and makes one save of the phase that it read, without that and with every other measurement. It only fails with `NothingMatches` if the phase has no such measurement. Adding a measurement in a run and then withdrawing it leaves its entry exactly as it was.
-- A rename makes one save of the phase that it read, with the old name gone and its measurements under the cleaned new name, beside any that were there. Each keeps its run and index, the unlabelled ones stay unlabelled, and no other compound changes. It returns the saved entry. If the names are the same, it saves nothing, and returns the entry after a sync.
-- A rename only fails with `NothingMatches` if no entry has the old name, with `RunDiffers` if that run has the two names at those different indices, and with a `Rejection` if the two entries together would have that spread, over the tolerance, or would overflow. It then saves nothing. Renaming to a name with no entry is never refused in those last two ways, and renaming back to the first name, if that was clean, leaves the entry exactly as it was.
-- `measurements_in` lists each of a run's measurements once, and no others, in order of name.
-- `add_phase` only saves if it found no file for that phase and was given a name with no invisible character. It only succeeds if it saved or found the phase with that tolerance.
-- Once its save has succeeded, a change is never reported as failed.
-- A search returns each entry of the requested phase that's within the window, once, and no others, with its true spread. They're closest first, and then in order of name.
-- `add`, `add_all`, `add_phase`, `search`, `rename` and the withdrawals refuse nothing else. Any other failure is for a blank name, an invisible character in a new phase's name or a differing tolerance, or is passed on from locking, reading or saving, as an unknown phase is.
-- If a phase's file has the bytes that were saved, it reads back as the same phase. A file that can't be read is never taken for a missing one.
 
-Each of these is about one call, and the phase that it read. They stop at the grant's reads and saves, and rely on Stet's JSON and Unicode libraries.
+Entries and searches:
+- After any adds, withdrawals and renames, an entry's count, range and index are those of all its measurements, labelled or not. The index is their mean, rounded as a peak's is. It lies between the lowest and the highest, and their spread never exceeds the phase's tolerance.
+- A search returns each of the phase's entries whose index is within the window, once, with its true spread, and no others. They're closest first, and then in order of name.
+- `measurements_in` lists each of a run's measurements once, and no others, in order of name.
+
+Adding:
+- If a run already has the compound, `add` saves nothing. It returns the entry if the index is the same, and rejects any other. So however often a compound is sent in one run, its count goes up by at most one. That goes by its name, so a run that's sent again after a rename brings the old name back.
+- Any other measurement is rejected exactly when it would exceed the tolerance, or overflow the entry's 64-bit count or total. A rejection gives the true reason, and saves nothing.
+- An accepted measurement is saved under its run, or with the unlabelled ones, and nothing else changes. `add` returns the saved entry.
+- `add_all` judges its measurements in order by the same rules, and gives each one's entry or true reason. It saves the accepted ones together, and changes no other entry or run.
+- Both calls clean a compound's and a run's names as [Names](#names) says, and otherwise keep them as they were typed.
+- `add_phase` never saves over a phase that it finds, or saves a new one whose name has an invisible character. If it succeeds, the phase is there with that tolerance.
+
+Withdrawing:
+- A withdrawal takes out just what it names, in one save, and returns that. Every other measurement stays.
+- If it fails with `NothingMatches`, the phase has no such measurement.
+- Adding a measurement that its run didn't have, and then withdrawing it, leaves the entry exactly as it was. If the run already had it, the withdrawal takes out that earlier one.
+
+Renaming:
+- A rename moves a compound's measurements to the cleaned new name in one save, beside any that were there, and returns the saved entry. Each keeps its run and index, unlabelled ones stay unlabelled, and no other compound changes. A run that has both names at the same index counts once.
+- If the new name is the old one, it saves nothing and returns the entry.
+- If it fails with `NothingMatches`, `RunDiffers` or a `Rejection`, that reason and its numbers are true, and nothing is saved.
+- If the new name has no entry, it never fails with `RunDiffers` or a `Rejection`. Renaming back then restores the entry exactly, so long as the first name was already clean. That isn't so once two entries have been joined.
+
+Files and failures:
+- `add`, `add_all`, `add_phase`, `search`, `rename` and the withdrawals refuse nothing else, apart from a blank name, an invisible character in a new phase's name and a differing tolerance. Any other failure comes from locking, reading or saving, which includes an unknown phase.
+- Once the disk has reported that a change is saved, the call succeeds. A failing disk may still save a change and report `:other`.
+- If a phase's file has the bytes that were saved, it reads back as the same phase.
+- If a phase's file is damaged or can't be read, the call fails, and doesn't go on as if there were no file. But a broken link inside the folder, or a library folder that has gone, counts as no file.
+
+These are about the phase as a call read it, and what the call asks the grant to save. That it stays saved, despite other writers or a power cut, is only tested. They also rely on Stet's JSON and Unicode libraries.
 
 ## What's only tested or checked at run time
 - Staying inside the folder is checked on every file operation by the grant. The compiler checks that the library's calls reach files in no other way. It's tested with `..`, absolute paths and symbolic links.
 - Each phase file is checked against the rules for ranges and tolerance, and each entry against its runs, whenever it's read. An edit or damage that keeps to those rules isn't noticed, and gives wrong answers.
 - That no accepted measurement is lost is only tested, for `add`, `add_all`, `add_phase`, `rename` and the withdrawals, with several writers at once, crashes, disk faults and a power cut. It's proved that each takes the lock before it reads and saves, but not that the lock keeps other writers out.
 - That a withdrawal doesn't enlarge a file is only tested. When it has to write one without spaces, it checks on every call that the bytes read back as the same phase.
-- `runs`, the labelled measurements that `measurements_of` lists, the range of the unlabelled ones after a batch with no run, and that an earlier version refuses a phase with runs are only tested.
 - That a new phase, a run that's sent again, a withdrawal and a rename outlive a power cut, and that only `:other` can leave a failed change saved, are only tested, on a simulated disk.
-- Reading CSV and rounding its times, allowing gaps in CSV, the other reasons that a bad ladder is given, which names mean the same phase and which file that has, which invisible character is reported, which run a refused rename reports if several differ, that a differing run is reported ahead of a `Rejection`, that an earlier version's uncleaned names are still found, `phase_names`, the size cap, and the length and order of waits for the lock are only tested. One test compares the whole library with a plain list of measurements.
+
+These are only tested too:
+- Ladders: reading CSV and rounding its times, allowing gaps in CSV, and the reason that's given for any fault but a gap.
+- Names: which ones mean the same phase, which file a phase has, and which invisible character is reported.
+- Listings: `phase_names`, `runs`, the labelled measurements in `measurements_of`, and the range of the unlabelled ones after a batch with no run.
+- Renames: which run is reported if several differ, and that `RunDiffers` comes ahead of a `Rejection`.
+- Earlier versions: that they refuse a phase with runs, and that their uncleaned names are still found.
+- Failures: which error a failed lock, read or save is reported as, the size cap, and the length and order of waits for the lock.
+
+One test compares the whole library with a plain list of measurements.
