@@ -1,8 +1,7 @@
 # Notes
 
 ## Open questions about the spec
-- The ticket says that a rename makes two entries one. It's refused where that would break rule 3, 7 or 11: if their spread together would exceed the tolerance, or a run has both names at different indices. The analyst has to withdraw the wrong measurement first. Is that what's wanted?
-- If a run has both names at the same index, a rename takes that for one measurement that was sent twice, so it counts once and the new count is less than the two together. Should that be refused instead?
+None.
 
 ## Rules that must always hold
 1. A peak between the alkanes with n and n+1 carbons never gets an index below 100n or above 100(n+1). Unless the caller allows gaps, every index comes from two such alkanes. With gaps allowed, a peak is only bounded by the ladder's two alkanes around it.
@@ -33,6 +32,7 @@
 - Names are cleaned to list or withdraw a run, or to withdraw a compound from one. To list an entry, rename it or withdraw its unlabelled measurements, its name has to be exactly as a search gives it.
 - A withdrawal returns what it took out, and fails with `NothingMatches` if there's nothing. An entry with no measurement left is gone, but its phase stays. Rejected measurements stay out, and they and withdrawn ones are judged afresh if they're added again.
 - A rename's new name is cleaned as when adding. If it's then the old name, the entry is returned and nothing is saved. The old name isn't remembered, so a later measurement under it starts a new entry, even in a run that's sent again.
+- A rename that joins two entries is refused if their spread together would exceed the tolerance, or a run has both names at different indices. A run that has both at the same index counts once.
 - A rename that's refused gives the first of these reasons that applies: a run with both names at different indices (the first such run in byte order), the spread of the two entries together, or a count or total over 64 bits.
 - Compound names keep their case, since n-butylaniline isn't N-butylaniline. So "Limonene" and "limonene" are two entries, and the tolerance doesn't apply between them.
 - A phase has to be added before it's used. Adding to an unknown phase or searching one fails with `UnknownPhase`, so that a typo isn't taken for "no candidates".
