@@ -102,7 +102,13 @@ pub fn parse_ladder(text: Str, allow_gaps: Bool = false) -> Ladder
 // A change waits up to `max_wait` for other writers, and then fails with an io.Error of `:busy`.
 pub fn Library.open(take folder: grants.Writable, max_wait: Duration = 30s) -> Library
     fails io.Error uses files {
-  claim never uses files except [grants.Writable.make_folders]
+  claim never uses files except [grants.Readable.stat, grants.Writable.make_folders]
+
+  // It only opens a folder that it has found, and does nothing but look until then.
+  claim if succeeds { grants.Readable.stat(_, ".") returned some(_) }
+  claim before grants.Writable.make_folders(_, name, _) {
+    name == "." and last grants.Readable.stat(_, ".") returned some(_)
+  }
 
   folder.make_folders(".")
   Library { folder, max_wait }

@@ -2,7 +2,7 @@
 
 import grants
 import io
-import retention { Library }
+import retention { Library, Measurement }
 import system { FakeDisk }
 
 with Fs, Disk, FileInfo, FileControl = FakeDisk.new()
@@ -22,4 +22,51 @@ test "a library only opens once its caller has made the folder" {
   expect library.phase_names() == []
   library.add_phase("DB-5", 10)
   expect library.add("DB-5", "limonene", 1030).count == 1
+}
+
+const folders: List<Path> = ["share", "share/lab", "share/lab/library"]
+
+type Call =
+  | open
+  | add_phase
+  | phase_names
+  | add
+  | add_all
+  | withdraw
+  | withdraw_run
+  | withdraw_unlabelled
+  | rename
+  | search
+  | load_ladder
+
+fn Call.make(self, library: Library) {
+  batch = [Measurement { compound: "linalool", index: 1099 }]
+  match self {
+    :open => { _ = open() }
+    :add_phase => library.add_phase("DB-1", 10)
+    :phase_names => { _ = library.phase_names() }
+    :add => { _ = library.add("DB-5", "limonene", 1030) }
+    :add_all => { _ = library.add_all("DB-5", batch) }
+    :withdraw => { _ = library.withdraw("DB-5", "limonene", run: "A") }
+    :withdraw_run => { _ = library.withdraw_run("DB-5", "A") }
+    :withdraw_unlabelled => { _ = library.withdraw_unlabelled("DB-5", "limonene") }
+    :rename => { _ = library.rename("DB-5", "limonene", "eucalyptol") }
+    :search => { _ = library.search("DB-5", 1030, 5) }
+    :load_ladder => { _ = library.load_ladder("runs/ladder.csv") }
+  }
+}
+
+fn whole_disk() -> List<(Text, io.Stat)> {
+  io.walk(".", _ => true).map(one => ("{one.path}", one.stat))
+}
+
+test "whichever folder has gone, every call fails and leaves the whole disk as it was" {
+  io.make_folders("share/lab/library")
+  library = open()
+  library.add_phase("DB-5", 10)
+  io.rename(folders[each(0..folders.size)], "moved")
+
+  before = whole_disk()
+  expect each(Call.all).make(library) fails _
+  expect whole_disk() == before
 }
