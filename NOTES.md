@@ -1,7 +1,7 @@
 # Notes
 
 ## Open questions about the spec
-None.
+- Opening has to keep a new library safe from a power cut (rule 7), and never create a folder (rule 6). A grant's only call that syncs its folder's name is `make_folders`, so opening looks for the folder first, and only then calls that. A folder that's removed in the instant between the two is made again, with any that are missing above it. Closing that gap would leave the sync to the caller, and a library whose folder was made by a plain `mkdir` could be lost in a power cut. Is the gap acceptable?
 
 ## Rules that must always hold
 1. A peak between the alkanes with n and n+1 carbons never gets an index below 100n or above 100(n+1). Unless the caller allows gaps, every index comes from two such alkanes. With gaps allowed, a peak is only bounded by the ladder's two alkanes around it.
@@ -9,7 +9,7 @@ None.
 3. An entry's index lies between its lowest and highest accepted measurements, and their spread never exceeds the phase's tolerance.
 4. A rejected measurement leaves the entry unchanged.
 5. A search returns exactly the entries on the requested phase within the requested window, closest first. The window is measured to an entry's index, and not to its range.
-6. The library never reads or writes outside its granted folder.
+6. The library never reads, creates or changes anything outside its granted folder. Opening never creates a folder, and fails if the granted one is missing.
 7. A measurement that was accepted is never lost unless a withdrawal names it, even if other analysts add, withdraw and rename at the same time or the power fails. A rename keeps each one's run and index. Nothing is promised if someone deletes library.lock during a write.
 8. Compound names that differ only by invisible characters, or by the kind or amount of white space where both have some, go to one entry, under one tolerance.
 9. Every phase and entry that an earlier version saved can still be read and found, under the name that it was saved with, until an analyst renames it.
@@ -20,6 +20,7 @@ None.
 14. A rename happens wholly or not at all, and once it succeeds it outlives a power cut. It changes no other compound and no other phase.
 
 ## Other rules that a user would notice
+- Opening a library syncs its folder's name, but not those of the folders above it.
 - A ladder needs at least two alkanes, of 1 to 65,535 carbons, in any order. It's refused if one is repeated, has a negative time, or doesn't elute after the lighter ones. Any of those is the reason given, even if an alkane is missing too.
 - A ladder's CSV needs just one column headed `carbons` and one headed `time`, in lower case. Its other columns are ignored, whatever their headings.
 - A peak at exactly the time of the ladder's first or last alkane is inside the ladder.

@@ -11,9 +11,12 @@ Write `may use files, tasks`, indented, under its entry in your package.stet. It
 
 ```stet
 import grants
+import io
 import lab/retention { Library, Rejection }
 
 fn main() {
+  if Env.args() is ["new"] { io.make_folders("library") }  // Only to start a library.
+
   library = Library.open(grants.writable("library").with_max_file_size(64 << 20))
   library.add_phase("DB-5", tolerance: 10)
 
@@ -30,7 +33,9 @@ fn main() {
 }
 ```
 
-It prints:
+Make the folder only when you're starting a library. If a program made it on every run, then a share that isn't mounted or a mistyped path would start an empty library with no warning.
+
+Run it with the argument `new` the first time, and it prints:
 
     rejected 1050.00: the spread would be 21.00, and the phase's tolerance is 10.00
     limonene at 1030.00, spread 2.00
@@ -40,7 +45,7 @@ demo/main.stet is a longer example to start from.
 ## Calls
 | Call | What it does |
 |-|-|
-| `Library.open(folder, max_wait: 30s)` | Opens a library, and creates its folder if that's missing. |
+| `Library.open(folder, max_wait: 30s)` | Opens the library in a folder, or fails with an `io.Error` of `:missing` if there's no such folder. An empty one is a new library. |
 | `library.add_phase(name, tolerance)` | Adds a phase. Adding it again does nothing, or fails with `ToleranceDiffers`. |
 | `library.load_ladder(file, allow_gaps: false)`, `parse_ladder(text, allow_gaps: false)` | Reads a ladder from CSV with the columns `carbons` and `time`. The file is in the granted folder. |
 | `Ladder.new(alkanes, allow_gaps: false)` | Makes a ladder from a list of `Alkane { carbons, time }`. |
@@ -162,6 +167,7 @@ Renaming:
 - If the new name has no entry, it never fails with `RunDiffers` or a `Rejection`. Renaming back then restores the entry exactly, so long as the first name was already clean. That isn't so once two entries have been joined.
 
 Files and failures:
+- `Library.open` only succeeds if it finds something at the granted path, and until then it only reads.
 - `add`, `add_all`, `add_phase`, `search`, `rename` and the withdrawals refuse nothing else, apart from a blank name, an invisible character in a new phase's name and a differing tolerance. Any other failure comes from locking, reading or saving, which includes an unknown phase.
 - Once the disk has reported that a change is saved, the call succeeds. A failing disk may still save a change and report `:other`.
 - If a phase's file has the bytes that were saved, it reads back as the same phase.
@@ -170,11 +176,11 @@ Files and failures:
 These are about the phase as a call read it, and what the call asks the grant to save. That it stays saved, despite other writers or a power cut, is only tested. They also rely on Stet's JSON and Unicode libraries.
 
 ## What's only tested or checked at run time
-- Staying inside the folder is checked on every file operation by the grant. The compiler checks that the library's calls reach files in no other way. It's tested with `..`, absolute paths and symbolic links.
+- Staying inside the folder is checked on every file operation by the grant, apart from the one that syncs the folder's own name. That would make the folder again if it went in the instant after `Library.open` had found it. The compiler checks that the library's calls reach files in no other way. It's tested with `..`, absolute paths, symbolic links and missing folders.
 - Each phase file is checked against the rules for ranges and tolerance, and each entry against its runs, whenever it's read. An edit or damage that keeps to those rules isn't noticed, and gives wrong answers.
 - That no accepted measurement is lost is only tested, for `add`, `add_all`, `add_phase`, `rename` and the withdrawals, with several writers at once, crashes, disk faults and a power cut. It's proved that each takes the lock before it reads and saves, but not that the lock keeps other writers out.
 - That a withdrawal doesn't enlarge a file is only tested. When it has to write one without spaces, it checks on every call that the bytes read back as the same phase.
-- That a new phase, a run that's sent again, a withdrawal and a rename outlive a power cut, and that only `:other` can leave a failed change saved, are only tested, on a simulated disk.
+- That a new library's folder, a new phase, a run that's sent again, a withdrawal and a rename outlive a power cut, and that only `:other` can leave a failed change saved, are only tested, on a simulated disk.
 
 These are only tested too:
 - Ladders: reading CSV and rounding its times, allowing gaps in CSV, and the reason that's given for any fault but a gap.

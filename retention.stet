@@ -96,8 +96,9 @@ pub fn parse_ladder(text: Str, allow_gaps: Bool = false) -> Ladder
   ladder_csv.parse(text, allow_gaps)
 }
 
-// Opens the library in `folder`, and creates the folder if it's missing. The grant's size cap
-// applies to each file, and a call that would go over it fails with an io.Error of `:too_large`.
+// Opens the library in `folder`, or fails with an io.Error of `:missing` if there's no such folder.
+// An empty one is a new library. The grant's size cap applies to each file, and a call that would
+// go over it fails with an io.Error of `:too_large`.
 //
 // A change waits up to `max_wait` for other writers, and then fails with an io.Error of `:busy`.
 pub fn Library.open(take folder: grants.Writable, max_wait: Duration = 30s) -> Library
@@ -110,6 +111,11 @@ pub fn Library.open(take folder: grants.Writable, max_wait: Duration = 30s) -> L
     name == "." and last grants.Readable.stat(_, ".") returned some(_)
   }
 
+  if folder.readable.stat(".") is none {
+    fail io.Error { path: ". (the library's folder)", reason: :missing }
+  }
+
+  // Whoever made the folder may not have synced its name, and a grant has no other call that does.
   folder.make_folders(".")
   Library { folder, max_wait }
 }

@@ -2,6 +2,7 @@
 // The library is kept in the folder demo-library, so each run adds to the counts.
 
 import grants
+import io
 import retention { Library, Rejection, Time }
 
 const ladder_run = """
@@ -23,6 +24,8 @@ const peaks: List<(Text, Time)> = [
 ]
 
 fn main() {
+  // This library is only for the demo. Make a real one's folder just once, when you start it.
+  io.make_folders("demo-library")
   library = Library.open(grants.writable("demo-library").with_max_file_size(64 << 20))
   library.add_phase("DB-5", tolerance: 10)
   ladder = retention.parse_ladder(ladder_run)

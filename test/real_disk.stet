@@ -10,16 +10,30 @@ fn check(holds: Bool, rule: Str) {
   if not holds { panic("broken: {rule}") }
 }
 
+fn new_library(folder: Path) -> Library {
+  io.make_folders(folder)
+  Library.open(grants.writable(folder).with_max_file_size(64 << 20))
+}
+
+fn missing_folder_stays_missing(top: Path) {
+  _ = Library.open(grants.writable("{top}/share/lab/library")) catch io.Error(e) {
+    check(e.reason is :missing and not io.exists("{top}/share"), "no folder is made")
+    return
+  }
+
+  check(false, "a missing folder isn't opened")
+}
+
 // Each link that's planted in the folder leads to a file that would be accepted if it were read.
 fn links_lead_nowhere(top: Path) {
   outside: Path = "{top}/outside"
   inside: Path = "{top}/inside"
-  other = Library.open(grants.writable(outside))
+  other = new_library(outside)
   other.add_phase("DB-5", 10)
   io.save("{outside}/ladder.csv", "carbons,time\n10,6\n11,9\n")
   files_outside = io.list_names(outside)
 
-  library = Library.open(grants.writable(inside))
+  library = new_library(inside)
   file_details.make_symlink("{outside}/ladder.csv", "{inside}/ladder.csv")
   file_details.make_symlink("{outside}/library.lock", "{inside}/library.lock")
   file_details.make_symlink(
@@ -50,7 +64,7 @@ fn is_refused<E>(call: fn() fails E | io.Error) -> Bool fails E | io.Error {
 }
 
 fn writers_take_turns(folder: Path) {
-  library = Library.open(grants.writable(folder))
+  library = new_library(folder)
   library.add_phase("DB-5", 10)
   tasks.each_index(4, _ => {
     own = Library.open(grants.writable(folder))
@@ -62,7 +76,7 @@ fn writers_take_turns(folder: Path) {
 
 // Two programs each add limonene in the same 50 runs, while a third withdraws an earlier one.
 fn runs_count_once(folder: Path) {
-  library = Library.open(grants.writable(folder))
+  library = new_library(folder)
   library.add_phase("DB-5", 10)
   _ = library.add("DB-5", "limonene", 1035, run: "Z")
   tasks.each_index(3, program => {
@@ -83,7 +97,7 @@ fn runs_count_once(folder: Path) {
 const compounds = 200_000
 
 fn large_library_works(folder: Path) {
-  library = Library.open(grants.writable(folder).with_max_file_size(64 << 20))
+  library = new_library(folder)
   library.add_phase("DB-5", 10)
   batch = List.filled_by(compounds, n => {
     Measurement { compound: "compound {n}", index: Index(IndexUnits.units(100_000 + n)) }
@@ -101,7 +115,7 @@ fn large_library_works(folder: Path) {
 
 // The run nearly fills the 64 MiB.
 fn large_run_works(folder: Path) {
-  library = Library.open(grants.writable(folder).with_max_file_size(64 << 20))
+  library = new_library(folder)
   library.add_phase("DB-5", 10)
   batch = List.filled_by(300_000, n => Measurement { compound: "compound {n}", index: 1030 })
   _ = library.add_all("DB-5", batch, run: "A")
@@ -122,7 +136,7 @@ fn most_measured_entry_works(folder: Path) {
     + "\{\"count\":{runs},\"lowest\":1030,\"highest\":1030,\"total\":{1030 * runs}}},"
     + "\"sources\":\{\"limonene\":\{\"runs\":\{{labelled}}}}}"
 
-  library = Library.open(grants.writable(folder).with_max_file_size(64 << 20))
+  library = new_library(folder)
   io.save("{folder}/phase-db-5-d464e65579eedece.json", contents)
   full = Library.open(grants.writable(folder).with_max_file_size(contents.size))
   check(full.withdraw("DB-5", "limonene", run: "R7").index == 1030, "it works at the cap")
@@ -146,7 +160,7 @@ fn largest_rename_works(folder: Path) {
     + "\"entries\":\{\"limonen\":{entry},\"limonene\":{entry}},"
     + "\"sources\":\{\"limonen\":\{\"runs\":\{{early}}},\"limonene\":\{\"runs\":\{{late}}}}}"
 
-  library = Library.open(grants.writable(folder).with_max_file_size(64 << 20))
+  library = new_library(folder)
   io.save("{folder}/phase-db-5-d464e65579eedece.json", contents)
   check(library.rename("DB-5", "limonen", "limonene").count == 1_500_000, "each run counts once")
   check(library.search("DB-5", 1030, 5).map(one => one.compound) == ["limonene"], "one is left")
@@ -154,7 +168,7 @@ fn largest_rename_works(folder: Path) {
 
 // The run has every alkane that a ladder can have, heaviest first, except the last but one.
 fn longest_ladder_works(folder: Path) {
-  library = Library.open(grants.writable(folder))
+  library = new_library(folder)
   var run = "carbons,time\n65535,65535\n"
   for carbons in reverse 1..65_534 { run.add("{carbons},{carbons}\n") }
   io.save("{folder}/gap.csv", run)
@@ -168,6 +182,7 @@ fn longest_ladder_works(folder: Path) {
 
 fn main() {
   io.with_temp_folder(top => {
+    missing_folder_stays_missing(top)
     links_lead_nowhere(top)
     writers_take_turns("{top}/shared")
     runs_count_once("{top}/runs")

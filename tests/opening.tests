@@ -70,3 +70,17 @@ test "whichever folder has gone, every call fails and leaves the whole disk as i
   expect each(Call.all).make(library) fails _
   expect whole_disk() == before
 }
+
+fn refusal() -> Text {
+  _ = open() catch e { return "{e}" }
+  "opened"
+}
+
+test "the message says that it's the library's folder that is missing" {
+  expect refusal() == `". (the library's folder)": no such file or folder`
+}
+
+test "a file isn't opened as a library" {
+  Fs.write_file("share/lab/library", "notes")
+  expect open() fails io.Error { reason: :not_folder, .. }
+}

@@ -189,7 +189,9 @@ test "no fault makes a tool wipe out a phase as it starts" {
   expect open().phase("DB-5").entries["limonene"].count == 1
 }
 
-test "a new library's folder outlives a power cut" {
+test "a new library's folder outlives a power cut, even if its caller didn't sync it" {
+  io.make_folders("lab")
+  io.make_folders("lab/library", durable: false)
   library = Library.open(new_folder())
   library.add_phase("DB-5", 10)
   _ = library.add("DB-5", "limonene", 1030)
