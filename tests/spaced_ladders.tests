@@ -27,3 +27,40 @@ test "other headings may still repeat" {
   run = "carbons, time, note, note\n10, 6, a, b\n11, 9, c, d\n"
   expect each(Source.all).load(run).index_of(6.87) == 1029
 }
+
+table Pad | typed: Str {
+  nothing | ""
+  space   | " "
+  tab     | "\t"
+  several | " \t  "
+}
+
+type Heading = carbons | time | note
+
+// How a cell is typed. `inside` has the spaces inside its quotes, if it has any quotes.
+data Style { before: Pad, inside: (Pad, Pad)?, after: Pad }
+
+fn Style.typed(self, cell: Str) -> Text {
+  (first, last) = @inside else return "{@before.typed}{cell}{@after.typed}"
+  "\"{first.typed}{cell}{last.typed}\""
+}
+
+type Header = List<(Heading, Style)> where 1 <= it.size <= 5
+
+test "a ladder is read exactly if it has one column for each number" (header: Header) {
+  headings = header.map(((heading, _)) => heading)
+  var run = header.map(((heading, style)) => style.typed(heading.name)).join(",")
+  for (carbons, time) in [(10, 6), (11, 9)] {
+    run.add("\n" + headings.map(one => "{if one is :carbons { carbons } else { time }}").join(","))
+  }
+
+  source = each(Source.all)
+  counts = [Heading.carbons, Heading.time].map(needed => headings.count(one => one == needed))
+  if counts.any(count => count > 1) {
+    expect source.load(run) fails csv.ParseError { line: 1, kind: :duplicate_column }
+  } else if counts.has(0) {
+    expect source.load(run) fails csv.RecordError { .. }
+  } else {
+    expect source.load(run).index_of(6.87) == 1029
+  }
+}
