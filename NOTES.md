@@ -22,7 +22,7 @@
 ## Other rules that a user would notice
 - Opening a library syncs its folder's name, but not those of the folders above it.
 - A ladder needs at least two alkanes, of 1 to 65,535 carbons, in any order. It's refused if one is repeated, has a negative time, or doesn't elute after the lighter ones. Any of those is the reason given, even if an alkane is missing too.
-- A ladder's CSV needs just one column headed `carbons` and one headed `time`, in lower case. Its other columns are ignored, whatever their headings.
+- A ladder's CSV needs just one column headed `carbons` and one headed `time`, in lower case. A second is refused as a repeated column, whatever spaces or quotes are around either. Its other columns are ignored, whatever their headings.
 - A peak at exactly the time of the ladder's first or last alkane is inside the ladder.
 - Indices, means and a CSV's times are rounded to their last place, with a tie going to the even digit. A time is rounded from all the digits that its cell has.
 - A spread equal to the tolerance is accepted. Measurements are judged in the order that they come, so an entry's first is always accepted.

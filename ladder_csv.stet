@@ -5,6 +5,9 @@ import decimal
 import ./ladder { Alkane, BadLadder, Carbons, Ladder, has_no_gaps }
 import ./units { Time }
 
+// What may be around a cell. It's what `trim_cells` drops.
+const padding = ascii_set(" \t")
+
 // An instrument's export may have more places than a Time does, as in 7.25333333333, so a time is
 // rounded as it's read.
 type ExportedTime { rounded: Time }
@@ -38,7 +41,7 @@ fn refuse_repeated_columns(text: Str) fails csv.ParseError {
   var header = csv.reader(text, ',')
   if not header.next() { return }
   for name in csv.column_names<Row>() {
-    if header.row.count(heading => heading == name) > 1 {
+    if header.row.count(heading => heading.trim_chars(padding) == name) > 1 {
       fail csv.ParseError { line: header.line, kind: :duplicate_column }
     }
   }

@@ -125,5 +125,8 @@ test "it isn't guessed which of two columns has the carbons or the times" {
 
 test "two headings for the carbons or the times are refused even if they differ in spaces" {
   again = each(" carbons", "time\t")
-  expect parse("carbons,time,{again}\n10,6,7\n11,9,10\n") fails csv.RecordError { .. }
+  expect parse("carbons,time,{again}\n10,6,7\n11,9,10\n") fails csv.ParseError {
+    line: 1,
+    kind: :duplicate_column,
+  }
 }
