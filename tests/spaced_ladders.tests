@@ -16,7 +16,13 @@ fn Source.load(self, run: Str) -> Ladder {
 }
 
 test "a repeated column is refused when there's a space after each comma" {
-  header = each("carbons, time, time", "carbons,time, time", "time, carbons, carbons")
+  header = each(
+    "carbons, time, time",
+    "carbons,time, time",
+    `carbons, "time", time`,
+    "time, carbons, carbons",
+  )
+
   expect each(Source.all).load("{header}\n10, 6.00, 6.40\n11, 9.00, 9.40\n") fails csv.ParseError {
     line: 1,
     kind: :duplicate_column,
@@ -26,6 +32,28 @@ test "a repeated column is refused when there's a space after each comma" {
 test "other headings may still repeat" {
   run = "carbons, time, note, note\n10, 6, a, b\n11, 9, c, d\n"
   expect each(Source.all).load(run).index_of(6.87) == 1029
+}
+
+test "spaces around a quoted cell are ignored" {
+  rows: List<Text> = each(
+    ["carbons, time, name", `10, 6, "decane"`, `11, 9, "undecane"`],
+    [`"carbons", "name" , "time"`, `10, "decane, n-" , 6`, `11, "undecane, n-", "9"`],
+  )
+
+  expect each(Source.all).load(rows.join("\n")).index_of(6.87) == 1029
+}
+
+test "any other stray quote is refused" {
+  (name, kind) = each(
+    (`dec"ane`, csv.ErrorKind.bare_quote),
+    (`n- "decane"`, csv.ErrorKind.bare_quote),
+    (`"decane" n-`, csv.ErrorKind.text_after_quote),
+    (`"dec" "ane"`, csv.ErrorKind.text_after_quote),
+  )
+
+  rows: List<Text> = [`"carbons", "name" , "time"`, "10, {name}, 6", `11, "undecane, n-", "9"`]
+  expect each(Source.all).load(rows.join("\n")) fails csv.ParseError(e)
+    and e == csv.ParseError { line: 2, kind }
 }
 
 table Pad | typed: Str {
