@@ -69,8 +69,8 @@ type Heading = carbons | time | note
 data Style { before: Pad, inside: (Pad, Pad)?, after: Pad }
 
 fn Style.typed(self, cell: Str) -> Text {
-  (first, last) = @inside else return "{@before.typed}{cell}{@after.typed}"
-  "\"{first.typed}{cell}{last.typed}\""
+  quoted = @inside.map(((first, last)) => "\"{first.typed}{cell}{last.typed}\"")
+  "{@before.typed}{quoted else cell}{@after.typed}"
 }
 
 type Header = List<(Heading, Style)> where 1 <= it.size <= 5
@@ -91,4 +91,53 @@ test "a ladder is read exactly if it has one column for each number" (header: He
   } else {
     expect source.load(run).index_of(6.87) == 1029
   }
+}
+
+// Lines that a good ladder may have among its own, and some that spoil it.
+table Line    | cells: List<Text> {
+  blank       | [""]
+  empty_cells | ["", "", ""]
+  too_short   | ["12", "13"]
+  quoted      | [`"12"`, `"13.2"`, `""`]
+  with_comma  | ["12", "13.2", `"a, ""b"" , c"`]
+  two_lines   | ["12", "13.2", "\"a \n b\""]
+  bad_time    | ["12", "late", ""]
+  stray_quote | ["12", "13.2", `5" pipe`]
+  after_quote | ["12", "13.2", `"a" b`]
+  unclosed    | ["12", "13.2", `"a`]
+}
+
+type Extras = List<(Line, u8)> where it.size <= 2
+
+// The ladder's alkanes, or the reason that it's refused.
+fn outcome_of(source: Source, run: Str) -> Text {
+  "{source.load(run).alkanes}" catch e { "{e}" }
+}
+
+test "spaces around cells never change a ladder, or why it's refused" (
+  extras: Extras,
+  pads: [[(Pad, Pad); 3]; 5],
+  is_from_windows: Bool,
+) {
+  var rows: List<List<Text>> = [
+    [`"carbons"`, "time", `"name"`],
+    ["10", `"6"`, "decane"],
+    ["11", "9", `"undecane"`],
+  ]
+  for (line, place) in extras { rows.insert(Int(place) % (rows.size + 1), line.cells) }
+
+  spaced = List.filled_by(rows.size, row => List.filled_by(rows[row].size, column => {
+    (before, after) = pads[row][column]
+    "{before.typed}{rows[row][column]}{after.typed}"
+  }))
+
+  (start, ending) = if is_from_windows { ("\u{feff}", "\r\n") } else { ("", "\n") }
+  texts = [rows, spaced].map(cells => start + cells.map(row => row.join(",")).join(ending))
+  source = each(Source.all)
+  expect outcome_of(source, texts[1]) == outcome_of(source, texts[0])
+}
+
+test "a line or a row that has only spaces is skipped, as an empty one is" {
+  run = " \ncarbons, time\n10, 6\n{each(" ", " ,\t")}\n11, 9\n "
+  expect each(Source.all).load(run).index_of(6.87) == 1029
 }
