@@ -18,11 +18,13 @@
 12. A withdrawal happens wholly or not at all, and once it succeeds it outlives a power cut. It never makes a phase's file larger, with one limit: a file that was rewritten by hand without spaces can grow if it has numbers with exponents, such as 1e3, or an entry whose spread is in the thousands. The withdrawal then goes ahead if it fits under the size cap.
 13. An earlier version may refuse a phase that has runs, but never saves over it without them.
 14. A rename happens wholly or not at all, and once it succeeds it outlives a power cut. It changes no other compound and no other phase.
+15. Spaces and tabs around a ladder's cells, quoted or not, never change its indices or whether it's refused.
 
 ## Other rules that a user would notice
 - Opening a library syncs its folder's name, but not those of the folders above it.
 - A ladder needs at least two alkanes, of 1 to 65,535 carbons, in any order. It's refused if one is repeated, has a negative time, or doesn't elute after the lighter ones. Any of those is the reason given, even if an alkane is missing too.
 - A ladder's CSV needs just one column headed `carbons` and one headed `time`, in lower case. A second is refused as a repeated column, whatever spaces or quotes are around either. Its other columns are ignored, whatever their headings.
+- A ladder's blank lines and rows of empty cells are skipped, with or without spaces. A quote that isn't around a whole cell, or doubled inside one, is refused.
 - A peak at exactly the time of the ladder's first or last alkane is inside the ladder.
 - Indices, means and a CSV's times are rounded to their last place, with a tie going to the even digit. A time is rounded from all the digits that its cell has.
 - A spread equal to the tolerance is accepted. Measurements are judged in the order that they come, so an entry's first is always accepted.

@@ -47,7 +47,7 @@ demo/main.stet is a longer example to start from.
 |-|-|
 | `Library.open(folder, max_wait: 30s)` | Opens the library in a folder, or fails with an `io.Error` of `:missing` if there's no such folder. An empty one is a new library. |
 | `library.add_phase(name, tolerance)` | Adds a phase. Adding it again does nothing, or fails with `ToleranceDiffers`. |
-| `library.load_ladder(file, allow_gaps: false)`, `parse_ladder(text, allow_gaps: false)` | Reads a ladder from CSV with the columns `carbons` and `time`. The file is in the granted folder. |
+| `library.load_ladder(file, allow_gaps: false)`, `parse_ladder(text, allow_gaps: false)` | Reads a ladder from CSV with one column `carbons` and one `time`. Spaces and tabs around cells are ignored. The file is in the granted folder. |
 | `Ladder.new(alkanes, allow_gaps: false)` | Makes a ladder from a list of `Alkane { carbons, time }`. |
 | `ladder.index_of(time)` | Returns a peak's index, or fails with `OutsideLadder`. |
 | `library.add(phase, compound, index, run: none)` | Merges and saves a measurement, and returns its `Entry`, or fails with a `Rejection`. |
@@ -183,7 +183,7 @@ These are about the phase as a call read it, and what the call asks the grant to
 - That a new library's folder, a new phase, a run that's sent again, a withdrawal and a rename outlive a power cut, and that only `:other` can leave a failed change saved, are only tested, on a simulated disk.
 
 These are only tested too:
-- Ladders: reading CSV and rounding its times, allowing gaps in CSV, and the reason that's given for any fault but a gap.
+- Ladders: reading CSV, with its spaces and repeated columns, rounding its times, allowing gaps in CSV, and the reason that's given for any fault but a gap.
 - Names: which ones mean the same phase, which file a phase has, and which invisible character is reported.
 - Listings: `phase_names`, `runs`, the labelled measurements in `measurements_of`, and the range of the unlabelled ones after a batch with no run.
 - Renames: which run is reported if several differ, and that `RunDiffers` comes ahead of a `Rejection`.

@@ -5,7 +5,7 @@ import decimal
 import ./ladder { Alkane, BadLadder, Carbons, Ladder, has_no_gaps }
 import ./units { Time }
 
-// What may be around a cell. It's what `trim_cells` drops.
+// What may be around a cell. `trim_cells` drops the same from just inside its quotes.
 const padding = ascii_set(" \t")
 
 // An instrument's export may have more places than a Time does, as in 7.25333333333, so a time is
@@ -26,14 +26,24 @@ pub fn parse(text: Str, allow_gaps: Bool = false) -> Ladder
     fails csv.ParseError | csv.RecordError | BadLadder {
   claim if succeeds { allow_gaps or has_no_gaps(result.alkanes) }
 
-  refuse_repeated_columns(text)
+  unpadded = without_padding(text)
+  refuse_repeated_columns(unpadded)
   options = csv.Options {
     header_rules: csv.HeaderRules { duplicate_names: :first },
-    max_row_bytes: text.size,
+    max_row_bytes: unpadded.size,
   }
 
-  rows = csv.decode_with<Row>(text, options, records: csv.RecordOptions { trim_cells: true })
+  rows = csv.decode_with<Row>(unpadded, options, records: csv.RecordOptions { trim_cells: true })
   Ladder.new(rows.map(row => row.alkane()), allow_gaps)
+}
+
+// Drops the padding beside each comma and at each end of a line, so that the reader can't take it
+// for a cell's text. That may change a quoted name too, but only numbers are used. The lines are
+// joined by CR LF, since a plain LF would hide a stray CR before it.
+fn without_padding(text: Str) -> Text {
+  text.lines()
+    .map(line => line.split(',').map(cell => cell.trim_chars(padding)).join(","))
+    .join("\r\n")
 }
 
 // Other columns may share a heading, but with two for the times, either could be the wrong one.

@@ -130,3 +130,7 @@ test "two headings for the carbons or the times are refused even if they differ 
     kind: :duplicate_column,
   }
 }
+
+test "a stray CR is refused, even at the end of a line" {
+  expect parse("carbons,time\n10,6\r\r\n11,9\n") fails csv.ParseError { line: 2, kind: :bare_cr }
+}
