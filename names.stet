@@ -106,6 +106,13 @@ pub spec fn has_invisible(name: Str) -> Bool {
   any c in name.char_list() { unicode.is_default_ignorable(c) }
 }
 
+// Whether a name has a control character that isn't white space.
+pub spec fn has_control(name: Str) -> Bool { any c in name.char_list() { is_control(c) } }
+
+spec fn is_control(c: Char) -> Bool {
+  (Int(c) <= 0x1f or 0x7f <= Int(c) <= 0x9f) and not (0x9 <= Int(c) <= 0xd or Int(c) == 0x85)
+}
+
 // Two names with the same key are one phase, as "DB-5ms" and "db-5MS" are.
 pub fn phase_key(name: Str) -> Text { unicode.name_key(name) }
 

@@ -140,7 +140,7 @@ pub fn Library.add_phase(self, name: Str, tolerance: Width)
   }
 
   // A new phase's name has no character that can't be seen.
-  claim if phase_files.save called { not names.has_invisible(name) }
+  claim if phase_files.save called { not names.has_invisible(name) and not names.has_control(name) }
 
   // It only succeeds if the phase is then safely in the folder, with this tolerance.
   claim if succeeds {
@@ -213,6 +213,10 @@ pub fn Library.add(self, phase_name: Str, compound: Str, measured: Index, run: S
   spec key = names.as_compound(compound)
   spec label = names.as_run(run)
   spec is_blank = names.is_blank_compound(compound) or names.is_blank_run(run)
+  spec has_control = names.has_control(compound) or names.has_control(run else "")
+
+  // No name with a control character gets in.
+  claim if has_control { fails and phase_files.save never called }
 
   // It's rejected exactly when the phase that was read can't take it, and then nothing is saved.
   claim every Library.phase(_, _) returned was {
@@ -283,11 +287,15 @@ pub fn Library.add_all(
   run: Str? = none,
 ) -> List<Outcome> fails UnknownPhase | BlankName | DamagedFile | io.Error uses files, tasks {
   spec label = names.as_run(run)
+  spec has_control = has_control_in(measurements) or names.has_control(run else "")
   claim never uses files except [lock.hold, phase_files.load, phase_files.save, phase_files.sync]
   claim before Library.phase(_, name) { name == phase_name and lock.is_held() }
   claim if succeeds {
     last Library.phase returned was and are_outcomes(was, measurements, label, result)
   }
+
+  // No name with a control character gets in, and nor does the rest of its batch.
+  claim if has_control { fails and phase_files.save never called }
 
   // The whole batch is saved at once, unless none of it was merged.
   claim phase_files.save.calls.size <= 1
@@ -515,6 +523,9 @@ pub fn Library.rename(self, phase_name: Str, old_name: Str, new_name: Str) -> En
   claim never uses files except [lock.hold, phase_files.load, phase_files.save, phase_files.sync]
   claim before Library.phase(_, name) { name == phase_name and lock.is_held() }
 
+  // No name with a control character gets in.
+  claim if names.has_control(new_name) { fails and phase_files.save never called }
+
   // It's saved all at once, and then never reported as a failure.
   claim phase_files.save.calls.size <= 1
   claim if phase_files.save returned _ { succeeds }
@@ -603,6 +614,10 @@ pub fn Library.load_ladder(self, file: Str, allow_gaps: Bool = false) -> Ladder
 
 spec fn has_blank_name(batch: [Measurement]) -> Bool {
   any measurement in batch { names.is_blank_compound(measurement.compound) }
+}
+
+spec fn has_control_in(batch: [Measurement]) -> Bool {
+  any measurement in batch { names.has_control(measurement.compound) }
 }
 
 // Whether `outcome` is what has to become of a measurement that meets the entry `before`, when its

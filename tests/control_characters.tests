@@ -44,6 +44,43 @@ test "one control character fails a whole batch, but a tab is white space" {
   expect counts(library) == [("limonene", 1), ("ethyl acetate", 1)]
 }
 
+// Each way for a new name to reach the library.
+type Way = compound | run | batch_compound | batch_run | empty_batch_run | new_name | new_phase
+
+fn Way.send(self, library: Library, name: Str) -> Text {
+  linalool = Measurement { compound: "linalool", index: 1099 }
+  named = Measurement { compound: name, index: 1030 }
+  message_of(() => match self {
+    :compound => { _ = library.add("DB-5", name, 1030) }
+    :run => { _ = library.add("DB-5", "limonene", 1030, run: name) }
+    :batch_compound => { _ = library.add_all("DB-5", [linalool, named]) }
+    :batch_run => { _ = library.add_all("DB-5", [linalool], run: name) }
+    :empty_batch_run => { _ = library.add_all("DB-5", [], run: name) }
+    :new_name => { _ = library.rename("DB-5", "limonene", name) }
+    :new_phase => library.add_phase(name, 10)
+  })
+}
+
+test "a new name is refused for just the control characters, wherever it has one" {
+  library = new_library()
+  way = each(Way.all)
+  (before, after) = each(("", "limonene"), ("DB-", "5"), ("DB-5", ""))
+  for code in 0..=0xa1 {
+    files = copy Fs.files
+    message = way.send(library, "{before}{Char(u8(code))}{after}")
+    if code is 0..=0x8 | 0xe..=0x1f | 0x7f..=0x84 | 0x86..=0x9f {
+      expect message.contains("U+{code.hex(4).upper_ascii()}") and Fs.files == files
+    } else {
+      expect message == "accepted"
+    }
+  }
+}
+
+test "the message has the first control character, whatever else is in the name" {
+  name = each("\u{1b}\u{0}", "\t\u{feff}a\u{1b}b\u{1}")
+  expect each(Way.all).send(new_library(), name).contains("U+001B")
+}
+
 // Opens a library whose phase was saved when control characters were accepted.
 fn old_library() -> Library {
   Fs.write_file(
