@@ -19,6 +19,7 @@
 13. An earlier version may refuse a phase that has runs, but never saves over it without them.
 14. A rename happens wholly or not at all, and once it succeeds it outlives a power cut. It changes no other compound and no other phase.
 15. Spaces and tabs around a ladder's cells, quoted or not, never change its indices or whether it's refused.
+16. No call saves a new compound, run or phase name that has a control character, which is one from U+0000 to U+001F or U+007F to U+009F, apart from U+0009 to U+000D and U+0085. What's already saved under such a name can still be listed, found, withdrawn and renamed.
 
 ## Other rules that a user would notice
 - Opening a library syncs its folder's name, but not those of the folders above it.
@@ -40,6 +41,7 @@
 - Compound names keep their case, since n-butylaniline isn't N-butylaniline. So "Limonene" and "limonene" are two entries, and the tolerance doesn't apply between them.
 - A phase has to be added before it's used. Adding to an unknown phase or searching one fails with `UnknownPhase`, so that a typo isn't taken for "no candidates".
 - Phase names ignore case, and keep the spelling that was added first, including its inner white space. All names lose their outer spaces, are put in Unicode's NFC form, and can't be blank. A blank name fails a whole batch, and none of it is saved.
+- A control character in a run's name fails the call, even for an empty batch. It's reported ahead of a blank name or an invisible character, and a compound's ahead of its run's. It's refused even if that name is already saved, so such a run can't be sent again, and such a compound can't be renamed to its own name.
 - Candidates at the same distance are in the byte order of their names.
 - A phase file that's damaged, or has a field that this version doesn't know, is never overwritten. Calls on that phase, and `phase_names`, fail with `DamagedFile`. Other files in the folder are ignored.
 - A phase's file has no checksum, so it can be mended by hand. A wrong total that's still within the entry's range is believed, unless the entry is in some run. Then it has to agree with its `sources` in the file.

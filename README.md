@@ -105,6 +105,7 @@ A rename that can't be made changes nothing:
 | It fails with | When |
 |-|-|
 | `BlankName` | Nothing is left of the new name once it's cleaned. |
+| `ControlCharacter` | The new name has a control character. |
 | `NothingMatches` | No entry has exactly the old name. |
 | `RunDiffers { run, under_old_name, under_new_name }` | That run has the two names at these different indices. Withdraw the wrong one, and rename again. |
 | `Rejection.too_wide(spread, tolerance)` | The two entries together would exceed the tolerance. Either they aren't one compound, or there's a mistake to withdraw first. |
@@ -123,6 +124,8 @@ An invisible character is one that Unicode calls default ignorable, such as a so
 An entry that an earlier version saved under an uncleaned name keeps that name and its numbers, and searches still find it. New measurements go to the cleaned name and aren't compared with that entry, so a search may show both. To tell them apart, `measurements_of`, `withdraw_unlabelled` and `rename` take a name exactly as a search gives it, and renaming such an entry joins it to its twin.
 
 A phase's name isn't cleaned. If a new one has an invisible character, `add_phase` fails with `InvisibleCharacter`, whose message gives the first one's code, such as U+FEFF. A phase that's already saved under such a name works as before, by the name that `phase_names` gives.
+
+A control character may be a garbled letter, so it's refused and not dropped. That's one from U+0000 to U+001F or U+007F to U+009F, apart from the white space U+0009 to U+000D and U+0085. If there's one in an added measurement's compound or run, a rename's new name or a new phase's name, the call fails with `ControlCharacter`, whose message gives that name's first one, such as U+0000. A whole batch fails, and nothing is saved. What's already saved under such a name can still be listed, found, withdrawn and renamed, and such a phase works as before.
 
 ## The folder
 Each phase is one JSON file, and no file may exceed the size cap on your grant. At about 125 bytes an entry, 64 MiB holds half a million. Each call reads the phase's whole file, which takes a few tenths of a second at that size. So use `add_all` for a whole run, and a snapshot for many searches.
@@ -148,12 +151,13 @@ Entries and searches:
 - `measurements_in` lists each of a run's measurements once, and no others, in order of name.
 
 Adding:
+- `add` and `add_all` fail with `ControlCharacter` exactly when a compound or the run has one, and then save nothing. So does `rename` for its new name.
 - If a run already has the compound, `add` saves nothing. It returns the entry if the index is the same, and rejects any other. So however often a compound is sent in one run, its count goes up by at most one. That goes by its name, so a run that's sent again after a rename brings the old name back.
 - Any other measurement is rejected exactly when it would exceed the tolerance, or overflow the entry's 64-bit count or total. A rejection gives the true reason, and saves nothing.
 - An accepted measurement is saved under its run, or with the unlabelled ones, and nothing else changes. `add` returns the saved entry.
 - `add_all` judges its measurements in order by the same rules, and gives each one's entry or true reason. It saves the accepted ones together, and changes no other entry or run.
 - Both calls clean a compound's and a run's names as [Names](#names) says, and otherwise keep them as they were typed.
-- `add_phase` never saves over a phase that it finds, or saves a new one whose name has an invisible character. If it succeeds, the phase is there with that tolerance.
+- `add_phase` never saves over a phase that it finds, or saves a new one whose name has an invisible or control character. If it succeeds, the phase is there with that tolerance.
 
 Withdrawing:
 - A withdrawal takes out just what it names, in one save, and returns that. Every other measurement stays.
@@ -168,7 +172,7 @@ Renaming:
 
 Files and failures:
 - `Library.open` only succeeds if it finds something at the granted path, and until then it only reads.
-- `add`, `add_all`, `add_phase`, `search`, `rename` and the withdrawals refuse nothing else, apart from a blank name, an invisible character in a new phase's name and a differing tolerance. Any other failure comes from locking, reading or saving, which includes an unknown phase.
+- `add`, `add_all`, `add_phase`, `search`, `rename` and the withdrawals refuse nothing else, apart from a blank name, a control character in a name to be saved, an invisible character in a new phase's name and a differing tolerance. Any other failure comes from locking, reading or saving, which includes an unknown phase.
 - Once the disk has reported that a change is saved, the call succeeds. A failing disk may still save a change and report `:other`.
 - If a phase's file has the bytes that were saved, it reads back as the same phase.
 - If a phase's file is damaged or can't be read, the call fails, and doesn't go on as if there were no file. But a broken link inside the folder, or a library folder that has gone, counts as no file.
@@ -184,10 +188,10 @@ These are about the phase as a call read it, and what the call asks the grant to
 
 These are only tested too:
 - Ladders: reading CSV, with its spaces and repeated columns, rounding its times, allowing gaps in CSV, and the reason that's given for any fault but a gap.
-- Names: which ones mean the same phase, which file a phase has, and which invisible character is reported.
+- Names: which ones mean the same phase, which file a phase has, and which invisible or control character is reported.
 - Listings: `phase_names`, `runs`, the labelled measurements in `measurements_of`, and the range of the unlabelled ones after a batch with no run.
 - Renames: which run is reported if several differ, and that `RunDiffers` comes ahead of a `Rejection`.
-- Earlier versions: that they refuse a phase with runs, and that their uncleaned names are still found.
+- Earlier versions: that they refuse a phase with runs, and that their uncleaned names, and those with control characters, are still found.
 - Failures: which error a failed lock, read or save is reported as, the size cap, and the length and order of waits for the lock.
 
 One test compares the whole library with a plain list of measurements.

@@ -21,9 +21,20 @@ pub data InvisibleCharacter { character: Char }
 
 pub InvisibleCharacter is Shown {
   fn text(self) -> Text {
-    "a new phase's name can't have the invisible character U+{Int(@character).hex(4).upper_ascii()}"
+    "a new phase's name can't have the invisible character {code_of(@character)}"
   }
 }
+
+// A name that would be saved has a control character that isn't white space. This is its first.
+pub data ControlCharacter { character: Char }
+
+pub ControlCharacter is Shown {
+  fn text(self) -> Text {
+    "a name can't have the control character {code_of(@character)}"
+  }
+}
+
+fn code_of(character: Char) -> Text { "U+{Int(character).hex(4).upper_ascii()}" }
 
 // Returns a name as it's stored. Case is kept, since n-butylaniline isn't N-butylaniline.
 pub fn tidy(name: Str) -> Text fails BlankName {
@@ -106,8 +117,22 @@ pub spec fn has_invisible(name: Str) -> Bool {
   any c in name.char_list() { unicode.is_default_ignorable(c) }
 }
 
+// A control character may be a garbled letter, so it can't just be dropped. This isn't a part of
+// tidying, since names that are already saved with one still have to be found.
+pub fn refuse_control(name: Str) fails ControlCharacter {
+  claim fails == has_control(name)
+
+  for character in name.chars {
+    if Int(character) is 0..=0x1f | 0x7f..=0x9f and not character.is_space() {
+      fail ControlCharacter { character }
+    }
+  }
+}
+
 // Whether a name has a control character that isn't white space.
-pub spec fn has_control(name: Str) -> Bool { any c in name.char_list() { is_control(c) } }
+pub spec fn has_control(name: Str) -> Bool {
+  any c in name.char_list() { is_control(c) }
+}
 
 spec fn is_control(c: Char) -> Bool {
   (Int(c) <= 0x1f or 0x7f <= Int(c) <= 0x9f) and not (0x9 <= Int(c) <= 0xd or Int(c) == 0x85)

@@ -55,6 +55,7 @@ pub type RunDiffers = sources.RunDiffers
 
 pub type BlankName = names.BlankName
 pub type InvisibleCharacter = names.InvisibleCharacter
+pub type ControlCharacter = names.ControlCharacter
 pub type DamagedFile = phase_files.DamagedFile
 
 // What became of one measurement in a batch. It's `already_recorded` if its run has the compound at
@@ -123,9 +124,10 @@ pub fn Library.open(take folder: grants.Writable, max_wait: Duration = 30s) -> L
 // Adds a stationary phase, on which no entry's spread may exceed `tolerance`. It does nothing if
 // the phase is already there with that tolerance, so a tool can call it each time that it starts.
 //
-// A new phase's name can't have an invisible character, but one that's already saved may.
+// A new phase's name can't have an invisible or control character, but one that's already saved
+// may.
 pub fn Library.add_phase(self, name: Str, tolerance: Width)
-    fails ToleranceDiffers | io.Error | BlankName | InvisibleCharacter | DamagedFile
+    fails ToleranceDiffers | io.Error | BlankName | InvisibleCharacter | ControlCharacter | DamagedFile
     uses files, tasks {
   claim never uses files except [lock.hold, phase_files.load, phase_files.save, phase_files.sync]
   claim before phase_files.load(_, asked) { asked == names.as_stored(name) and lock.is_held() }
@@ -140,7 +142,9 @@ pub fn Library.add_phase(self, name: Str, tolerance: Width)
   }
 
   // A new phase's name has no character that can't be seen.
-  claim if phase_files.save called { not names.has_invisible(name) and not names.has_control(name) }
+  claim if phase_files.save called {
+    not names.has_invisible(name) and not names.has_control(name)
+  }
 
   // It only succeeds if the phase is then safely in the folder, with this tolerance.
   claim if succeeds {
@@ -164,7 +168,8 @@ pub fn Library.add_phase(self, name: Str, tolerance: Width)
         or phase_files.save failed _
         or phase_files.sync failed _
         or (last phase_files.load returned some(found) and found.tolerance != tolerance)
-        or (last phase_files.load returned none and names.has_invisible(name))
+        or (last phase_files.load returned none
+          and (names.has_invisible(name) or names.has_control(name)))
     }
 
     if phase_files.load(@folder.readable, tidy_name) is some(existing) {
@@ -174,6 +179,7 @@ pub fn Library.add_phase(self, name: Str, tolerance: Width)
 
       phase_files.sync(@folder, tidy_name)
     } else {
+      names.refuse_control(name)
       names.refuse_invisible(name)
       phase_files.save(@folder, Phase.new(tidy_name, tolerance))
     }
@@ -209,14 +215,16 @@ pub fn Library.phase(self, name: Str) -> Phase fails UnknownPhase | io.Error | D
 // A `run` holds one measurement of a compound. Sending that again succeeds and changes nothing, and
 // any other index is rejected.
 pub fn Library.add(self, phase_name: Str, compound: Str, measured: Index, run: Str? = none) -> Entry
-    fails Rejection | UnknownPhase | BlankName | DamagedFile | io.Error uses files, tasks {
+    fails Rejection | UnknownPhase | BlankName | ControlCharacter | DamagedFile | io.Error
+    uses files, tasks {
   spec key = names.as_compound(compound)
   spec label = names.as_run(run)
   spec is_blank = names.is_blank_compound(compound) or names.is_blank_run(run)
   spec has_control = names.has_control(compound) or names.has_control(run else "")
 
   // No name with a control character gets in.
-  claim if has_control { fails and phase_files.save never called }
+  claim (fails ControlCharacter(_)) == has_control
+  claim if has_control { phase_files.save never called }
 
   // It's rejected exactly when the phase that was read can't take it, and then nothing is saved.
   claim every Library.phase(_, _) returned was {
@@ -233,8 +241,8 @@ pub fn Library.add(self, phase_name: Str, compound: Str, measured: Index, run: S
   claim if phase_files.save returned _ { succeeds }
 
   // Any other failure is for a blank name, or is passed on from the lock, the read or the save.
-  claim (fails BlankName) == is_blank
-  claim if fails and not is_blank { lock.hold failed _ }
+  claim (fails BlankName) == (is_blank and not has_control)
+  claim if fails and not is_blank and not has_control { lock.hold failed _ }
 
   // It only succeeds if the measurement is then safely in the folder.
   claim if succeeds {
@@ -254,6 +262,8 @@ pub fn Library.add(self, phase_name: Str, compound: Str, measured: Index, run: S
       and phase.has_merged(was, key, measured, label, now)
   }
 
+  names.refuse_control(compound)
+  names.refuse_control(run else "")
   tidy_name = names.tidy_compound(compound)
   tidy_run = names.tidy_run(run)
   lock.hold(@folder, @max_wait, () => {
@@ -285,7 +295,8 @@ pub fn Library.add_all(
   phase_name: Str,
   measurements: [Measurement],
   run: Str? = none,
-) -> List<Outcome> fails UnknownPhase | BlankName | DamagedFile | io.Error uses files, tasks {
+) -> List<Outcome> fails UnknownPhase | BlankName | ControlCharacter | DamagedFile | io.Error
+    uses files, tasks {
   spec label = names.as_run(run)
   spec has_control = has_control_in(measurements) or names.has_control(run else "")
   claim never uses files except [lock.hold, phase_files.load, phase_files.save, phase_files.sync]
@@ -295,7 +306,8 @@ pub fn Library.add_all(
   }
 
   // No name with a control character gets in, and nor does the rest of its batch.
-  claim if has_control { fails and phase_files.save never called }
+  claim (fails ControlCharacter(_)) == has_control
+  claim if has_control { phase_files.save never called }
 
   // The whole batch is saved at once, unless none of it was merged.
   claim phase_files.save.calls.size <= 1
@@ -326,13 +338,15 @@ pub fn Library.add_all(
   // Once it has been saved, it's never reported as a failure.
   claim if phase_files.save returned _ { succeeds }
 
-  // It only fails for a blank name, or with a failure of the lock, the read or the save.
+  // Any other failure is for a blank name, or is passed on from the lock, the read or the save.
   claim if has_blank_name(measurements) or names.is_blank_run(run) {
     fails and phase_files.save never called
   }
 
-  claim if fails and not names.is_blank_run(run) { lock.hold failed _ }
+  claim if fails and not names.is_blank_run(run) and not has_control { lock.hold failed _ }
 
+  for measurement in measurements { names.refuse_control(measurement.compound) }
+  names.refuse_control(run else "")
   tidy_run = names.tidy_run(run)
   lock.hold(@folder, @max_wait, () => {
     claim if fails {
@@ -517,14 +531,17 @@ fn Library.take_out<T: Owned>(self, phase_name: Str, withdraw: pure fn(edit Phas
 // If the new name has an entry, the two become one, unless a run has them at different indices or
 // they don't fit the tolerance together. A run that has both at the same index counts once.
 pub fn Library.rename(self, phase_name: Str, old_name: Str, new_name: Str) -> Entry
-    fails NothingMatches | RunDiffers | Rejection | UnknownPhase | BlankName | DamagedFile | io.Error
+    fails NothingMatches | RunDiffers | Rejection | UnknownPhase | BlankName | ControlCharacter | DamagedFile | io.Error
     uses files, tasks {
   spec key = names.as_compound(new_name)
+  spec is_blank = names.is_blank_compound(new_name)
+  spec has_control = names.has_control(new_name)
   claim never uses files except [lock.hold, phase_files.load, phase_files.save, phase_files.sync]
   claim before Library.phase(_, name) { name == phase_name and lock.is_held() }
 
   // No name with a control character gets in.
-  claim if names.has_control(new_name) { fails and phase_files.save never called }
+  claim (fails ControlCharacter(_)) == has_control
+  claim if has_control { phase_files.save never called }
 
   // It's saved all at once, and then never reported as a failure.
   claim phase_files.save.calls.size <= 1
@@ -561,9 +578,10 @@ pub fn Library.rename(self, phase_name: Str, old_name: Str, new_name: Str) -> En
   }
 
   // Any other failure is for a blank name, or is passed on from the lock, the read or the save.
-  claim (fails BlankName) == names.is_blank_compound(new_name)
-  claim if fails and not names.is_blank_compound(new_name) { lock.hold failed _ }
+  claim (fails BlankName) == (is_blank and not has_control)
+  claim if fails and not is_blank and not has_control { lock.hold failed _ }
 
+  names.refuse_control(new_name)
   tidy_name = names.tidy_compound(new_name)
   lock.hold(@folder, @max_wait, () => {
     claim succeeds

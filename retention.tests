@@ -30,11 +30,20 @@ test "phases are listed by name, and other files are ignored" {
   expect library.phase_names() == ["DB-5", "OV-101", "Séphase", "db-1"]
 }
 
+fn has_control(name: Str) -> Bool {
+  name.char_list().any(c => Int(c) is 0..=0x8 | 0xe..=0x1f | 0x7f..=0x84 | 0x86..=0x9f)
+}
+
 test "a phase is found by the name that it was added with" (name: Text) {
   library = Library.open(fake_folder())
-  typed = each("{name}x", "x{name}")
-  if name.char_list().any(unicode.is_default_ignorable) {
-    expect library.add_phase(typed, 10) fails InvisibleCharacter { .. }
+  typed = each("{name}x", "x{name}", "x\u{200b}{name}")
+  if has_control(name) or typed.char_list().any(unicode.is_default_ignorable) {
+    if has_control(name) {
+      expect library.add_phase(typed, 10) fails ControlCharacter { .. }
+    } else {
+      expect library.add_phase(typed, 10) fails InvisibleCharacter { .. }
+    }
+
     expect library.phase_names() == []
 
     // An earlier version would have saved it.
@@ -86,7 +95,7 @@ test "adding a phase again keeps its entries, whichever way its tolerance differ
 
 test "a phase may have any visible name but a blank one" {
   library = Library.open(fake_folder())
-  name = each("SE-30/OV-101", "../../etc/passwd", "/tmp/x", "..", "a\u{0}b", "ポリ".repeat(200))
+  name = each("SE-30/OV-101", "../../etc/passwd", "/tmp/x", "..", "a\nb", "ポリ".repeat(200))
   library.add_phase(name, 5)
   expect library.phase_names() == [name]
   expect Fs.files.keys().all(file => not file.contains("/"))
@@ -282,6 +291,11 @@ test "an unknown phase isn't taken for an empty one" {
 test "any compound's name is saved and found again" (name: Text) {
   library = new_library()
   compound = "({name})"
+  if has_control(name) {
+    expect library.add("DB-5", compound, 1030) fails ControlCharacter { .. }
+    return
+  }
+
   _ = library.add("DB-5", compound, 1030)
   expect library.add("DB-5", library.search("DB-5", 1030, 0)[0].compound, 1032).count == 2
 }

@@ -1,7 +1,7 @@
 // Names have control characters, as a fixed-width or garbled export may leave in them.
 
 import grants { fake_folder }
-import retention { Library, Measurement }
+import retention { ControlCharacter, Library, Measurement }
 import system { FakeDisk }
 
 with Fs, Disk, FileInfo, FileControl = FakeDisk.new()
@@ -56,7 +56,7 @@ fn Way.send(self, library: Library, name: Str) -> Text {
     :batch_compound => { _ = library.add_all("DB-5", [linalool, named]) }
     :batch_run => { _ = library.add_all("DB-5", [linalool], run: name) }
     :empty_batch_run => { _ = library.add_all("DB-5", [], run: name) }
-    :new_name => { _ = library.rename("DB-5", "limonene", name) }
+    :new_name => { _ = library.rename("DB-5", "limonen", name) }
     :new_phase => library.add_phase(name, 10)
   })
 }
@@ -66,6 +66,7 @@ test "a new name is refused for just the control characters, wherever it has one
   way = each(Way.all)
   (before, after) = each(("", "limonene"), ("DB-", "5"), ("DB-5", ""))
   for code in 0..=0xa1 {
+    _ = library.add("DB-5", "limonen", 1030)
     files = copy Fs.files
     message = way.send(library, "{before}{Char(u8(code))}{after}")
     if code is 0..=0x8 | 0xe..=0x1f | 0x7f..=0x84 | 0x86..=0x9f {
@@ -118,4 +119,15 @@ test "such a phase is still searched and added to, and such a run is withdrawn w
   expect library.phase(db1).measurements_of("limonene\u{0}")?.labelled.size == 2
   expect library.add(db1, "limonene", 1036).count == 2
   expect library.withdraw_run(db1, "A\u{0}").size == 1
+}
+
+test "a saved name with a control character can't be added to, or be a rename's new name" {
+  library = old_library()
+  expect library.add(db1, "limonene\u{0}", 1032, run: "B") fails ControlCharacter { .. }
+  expect library.add(db1, "linalool", 1099, run: "A\u{0}") fails ControlCharacter { .. }
+  expect library.rename(
+    db1,
+    each("limonene", "limonene\u{0}"),
+    "limonene\u{0}",
+  ) fails ControlCharacter { character: '\u{0}' }
 }

@@ -235,7 +235,11 @@ test "a run can be sent again at the size cap" {
 
 test "writing a file tightly changes no name or number" (name: Text, index: Index) {
   library = new_library()
-  _ = library.add("DB-5", each("({name})", `1.0"2.00\`, `\"0.0,`), index, run: "run 1.00")
+  _ = library.add("DB-5", "NAME", index, run: "run 1.00")
+
+  // The name is written into the file, since an earlier version saved some that `add` now refuses.
+  compound: Text = each("({name})", `1.0"2.00\`, `\"0.0,`, "1.0\u{0}")
+  Fs.write_file(db5_file, Fs.files[db5_file].replace(`"NAME"`, json.encode(compound)))
   expected = library.phase("DB-5")
   _ = library.add("DB-5", "limonene", 1030, run: "A")
   tight = json.encode(library.phase("DB-5"))
