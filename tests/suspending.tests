@@ -1,0 +1,58 @@
+// A program that's writing, or waiting to, is suspended, as by Ctrl-Z.
+
+import grants { fake_folder }
+import io
+import retention { Index, Library }
+import sim
+import system { FakeDisk }
+import tasks
+
+with Fs, Disk, FileInfo, FileControl = FakeDisk.new()
+
+fn open() -> Library { Library.open(fake_folder()) }
+
+// Adds limonene as a program of its own, and returns whether that succeeded.
+fn add_in_program(index: Index) -> Bool {
+  sim.process(() => {
+    _ = open().add("DB-5", "limonene", index) catch _ { return 1 }
+    0
+  }) == 0
+}
+
+fn time_to_add(index: Index) -> Duration {
+  start = Clock.monotonic()
+  _ = open().add("DB-5", "limonene", index)
+  Clock.monotonic() - start
+}
+
+// Keeps the others out for this long, as a slow change does.
+fn change_for(time: Duration) {
+  fake_folder().with_open("library.lock", file => {
+    file.lock(:exclusive)
+    _ = tasks.sleep(time)
+  })
+}
+
+fn limonene() -> (Int, Index) {
+  entry = open().phase("DB-5").entries["limonene"]
+  (entry.count, entry.index())
+}
+
+test "a suspended program that was only waiting hardly delays another, and later carries on" {
+  open().add_phase("DB-5", 10)
+  (_, (is_added, waited)) = tasks.all(
+    () => change_for(1s),
+    () => sim.pause_at_file_operation(
+      50,
+      1h,
+      () => add_in_program(1030),
+      _ => {
+        _ = tasks.sleep(1s)
+        time_to_add(1032)
+      },
+    ),
+  )
+
+  expect waited is some(time) and time <= 2s
+  expect is_added and limonene() == (2, 1031)
+}
