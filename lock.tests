@@ -35,17 +35,49 @@ test "a waiting writer goes ahead of another's next change" (change: Millis, arr
   )
 }
 
-test "writers who never pause still alternate" (first: Millis, second: Millis) {
-  turns = tasks.map([first, second], change => {
-    List.filled_by(5, _ => hold(fake_folder(), forever, () => {
-      _ = tasks.sleep(1ms * change)
-      Clock.monotonic()
-    }))
+// Makes one change that takes this long, and returns when it ended.
+fn change_for(time: Duration) -> MonotonicTime {
+  hold(fake_folder(), 1m, () => {
+    _ = tasks.sleep(time)
+    Clock.monotonic()
   })
+}
 
+fn check_alternation(first: Millis, second: Millis) {
+  turns = tasks.map([first, second], change => List.filled_by(5, _ => change_for(1ms * change)))
   for at in 1..5 {
     expect turns[0][at - 1] < turns[1][at] and turns[1][at - 1] < turns[0][at]
   }
+}
+
+test "writers who never pause still alternate" (first: Millis, second: Millis) {
+  check_alternation(first, second)
+}
+
+test "they alternate behind a writer that's stuck next in line too" (
+  first: Millis,
+  second: Millis,
+) {
+  fake_folder().with_open(next_file, next => {
+    next.lock(:exclusive)
+    start = Clock.monotonic()
+    check_alternation(first, second)
+    expect Clock.monotonic() - start <= (1ms * first + 1ms * second + 2s * 2) * 5
+  })
+}
+
+test "a running writer that's next stays next, however long the others wait" (
+  change: Millis,
+  later: [Millis; 3],
+) {
+  sim.set_max_delay(0ms)  // The writers have to arrive in this order.
+  arrivals: List<Int> = [0, 5] + later.map(time => time)
+  ends = tasks.map(arrivals, arrival => {
+    _ = tasks.sleep(1ms * arrival)
+    change_for(if arrival == 0 { 2s + 1ms * change } else { 10ms })
+  })
+
+  expect ends[2..].all(end => ends[1] < end)
 }
 
 test "a writer that's stuck next in line delays the others, but doesn't stop them" {
