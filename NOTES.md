@@ -10,7 +10,7 @@
 4. A rejected measurement leaves the entry unchanged.
 5. A search returns exactly the entries on the requested phase within the requested window, closest first. The window is measured to an entry's index, and not to its range.
 6. The library never reads, creates or changes anything outside its granted folder. Opening never creates a folder, and fails if the granted one is missing.
-7. A measurement that was accepted is never lost unless a withdrawal names it, even if other analysts add, withdraw and rename at the same time or the power fails. A rename keeps each one's run and index. Nothing is promised if someone deletes library.lock during a write.
+7. A measurement that was accepted is never lost unless a withdrawal names it, even if other analysts add, withdraw and rename at the same time, any writer is suspended or resumed, or the power fails. A rename keeps each one's run and index. Nothing is promised if someone deletes library.lock during a write.
 8. Compound names that differ only by invisible characters, or by the kind or amount of white space where both have some, go to one entry, under one tolerance.
 9. Every phase and entry that an earlier version saved can still be read and found, under the name that it was saved with, until an analyst renames it.
 10. After any adds, withdrawals and renames, an entry's count, range and index are exactly those of its accepted measurements that haven't been withdrawn.
@@ -20,6 +20,7 @@
 14. A rename happens wholly or not at all, and once it succeeds it outlives a power cut. It changes no other compound and no other phase.
 15. Spaces and tabs around a ladder's cells, quoted or not, never change its indices or whether it's refused.
 16. No call saves a new compound, run or phase name that has a control character, which is one from U+0000 to U+001F or U+007F to U+009F, apart from U+0009 to U+000D and U+0085. What's already saved under such a name can still be listed, found, withdrawn and renamed.
+17. While no change is being made, a suspended program that was only waiting delays each other change by at most 2 seconds. Once it's resumed, it carries on.
 
 ## Other rules that a user would notice
 - Opening a library syncs its folder's name, but not those of the folders above it.
@@ -47,4 +48,5 @@
 - A phase's file has no checksum, so it can be mended by hand. A wrong total that's still within the entry's range is believed, unless the entry is in some run. Then it has to agree with its `sources` in the file.
 - If a phase's file was rewritten more tightly than the library lays it out, a withdrawal saves it with no spaces or spare zeros, so that it doesn't grow. The next measurement that's added, or the next rename, lays it out as usual.
 - A change that would take a file over the size cap fails with an `io.Error` of `:too_large`, and one that can't get the lock within `max_wait` with `:busy`. Neither changes anything, and nor does any other failure but an `io.Error` of `:other`.
-- When a change ends, the writer that's next in line goes ahead of that writer's following change. The others who are waiting are in no set order.
+- When a change ends, the writer that's next in line goes ahead of that writer's following change. The others who are waiting are in no set order. If it shows no sign of running for half a second, they may go ahead of it until it does.
+- The time that a writer spends suspended doesn't count toward its `max_wait`.

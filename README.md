@@ -136,6 +136,8 @@ The version before runs can still use a phase that has none. It refuses one that
 
 Several programs may share a folder, and writers take turns by locking library.lock and library.next. Never delete library.lock while a program may be writing, or an accepted measurement can be lost. It can't go stale, since a lock ends with its process. If they run as different users, grant it with `grants.writable(path, new_files: :default)`, and use a umask that lets them write each other's files.
 
+A program that's suspended in the middle of its change, as by Ctrl-Z, keeps the other writers out until it's resumed or ended, and they fail with `:busy` after `max_wait`. One that was only waiting delays each other change by about half a second, and carries on once it's resumed. The writer that's next shows that it's running by touching library.next. An earlier version doesn't, and a disk with coarse or cached file times may hide it, so then that writer can be overtaken by others who have waited half a second. Nothing is lost by that.
+
 If a change fails with an `io.Error` of `:other`, as from a failing disk, it may still have been saved. Sending a run again is safe, and a withdrawal or a rename that was saved fails with `NothingMatches` the second time. But trying again with no run could count a measurement twice. The entry's count will tell you, unless someone else is changing it too. After any other failure, such as `:busy`, nothing has changed.
 
 ## What's proved
@@ -182,7 +184,7 @@ These are about the phase as a call read it, and what the call asks the grant to
 ## What's only tested or checked at run time
 - Staying inside the folder is checked on every file operation by the grant, apart from the one that syncs the folder's own name. That would make the folder again if it went in the instant after `Library.open` had found it. The compiler checks that the library's calls reach files in no other way. It's tested with `..`, absolute paths, symbolic links and missing folders.
 - Each phase file is checked against the rules for ranges and tolerance, and each entry against its runs, whenever it's read. An edit or damage that keeps to those rules isn't noticed, and gives wrong answers.
-- That no accepted measurement is lost is only tested, for `add`, `add_all`, `add_phase`, `rename` and the withdrawals, with several writers at once, crashes, disk faults and a power cut. It's proved that each takes the lock before it reads and saves, but not that the lock keeps other writers out.
+- That no accepted measurement is lost is only tested, for `add`, `add_all`, `add_phase`, `rename` and the withdrawals, with several writers at once, a suspended writer, crashes, disk faults and a power cut. It's proved that each takes the lock before it reads and saves, but not that the lock keeps other writers out.
 - That a withdrawal doesn't enlarge a file is only tested. When it has to write one without spaces, it checks on every call that the bytes read back as the same phase.
 - That a new library's folder, a new phase, a run that's sent again, a withdrawal and a rename outlive a power cut, and that only `:other` can leave a failed change saved, are only tested, on a simulated disk.
 
@@ -192,6 +194,6 @@ These are only tested too:
 - Listings: `phase_names`, `runs`, the labelled measurements in `measurements_of`, and the range of the unlabelled ones after a batch with no run.
 - Renames: which run is reported if several differ, and that `RunDiffers` comes ahead of a `Rejection`.
 - Earlier versions: that they refuse a phase with runs, and that their uncleaned names, and those with control characters, are still found.
-- Failures: which error a failed lock, read or save is reported as, the size cap, and the length and order of waits for the lock.
+- Failures: which error a failed lock, read or save is reported as, the size cap, and the length and order of waits for the lock, with or without a suspended writer.
 
 One test compares the whole library with a plain list of measurements.

@@ -74,6 +74,38 @@ fn writers_take_turns(folder: Path) {
   check(library.phase("DB-5").entries["limonene"].count == 40, "no measurement is lost")
 }
 
+// A lock on library.next that nobody tends is what a suspended writer leaves.
+fn stuck_writer_is_passed(folder: Path) {
+  library = new_library(folder)
+  library.add_phase("DB-5", 10)
+  grants.writable(folder).with_open("library.next", next => {
+    next.lock(:exclusive)
+    start = Clock.monotonic()
+    _ = library.add("DB-5", "limonene", 1030)
+    check(Clock.monotonic() - start <= 2s, "a suspended writer hardly delays another")
+  })
+}
+
+// The others can only tell that the first is running if a real disk shows its touches.
+fn running_writer_stays_next(folder: Path) {
+  new_library(folder).add_phase("DB-5", 10)
+  counts = tasks.map_index(10, writer => {
+    if writer == 0 {
+      grants.writable(folder).with_open("library.lock", file => {
+        file.lock(:exclusive)
+        _ = tasks.sleep(3s)
+      })
+
+      return 0
+    }
+
+    _ = tasks.sleep(if writer == 1 { 500ms } else { 1500ms })
+    Library.open(grants.writable(folder)).add("DB-5", "limonene", 1030).count
+  })
+
+  check(counts[1] == 1, "the writer that's next goes first")
+}
+
 // Two programs each add limonene in the same 50 runs, while a third withdraws an earlier one.
 fn runs_count_once(folder: Path) {
   library = new_library(folder)
@@ -185,6 +217,8 @@ fn main() {
     missing_folder_stays_missing(top)
     links_lead_nowhere(top)
     writers_take_turns("{top}/shared")
+    stuck_writer_is_passed("{top}/stuck")
+    running_writer_stays_next("{top}/next")
     runs_count_once("{top}/runs")
     large_library_works("{top}/large")
     large_run_works("{top}/large-run")
