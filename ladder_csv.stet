@@ -7,6 +7,7 @@ import ./units { Time }
 
 // What may be around a cell. `trim_cells` drops the same from just inside its quotes.
 const padding = ascii_set(" \t")
+const cell_ends = ascii_set(",\r\n")
 
 // An instrument's export may have more places than a Time does, as in 7.25333333333, so a time is
 // rounded as it's read.
@@ -38,12 +39,17 @@ pub fn parse(text: Str, allow_gaps: Bool = false) -> Ladder
 }
 
 // Drops the padding beside each comma and at each end of a line, so that the reader can't take it
-// for a cell's text. That may change a quoted name too, but only numbers are used. The lines are
-// joined by CR LF, since a plain LF would hide a stray CR before it.
+// for a cell's text. That may change a quoted name too, but only numbers are used.
 fn without_padding(text: Str) -> Text {
-  text.lines()
-    .map(line => line.split(',').map(cell => cell.trim_chars(padding)).join(","))
-    .join("\r\n")
+  var unpadded = "", rest = text.trim_prefix("\u{feff}")
+  while rest.find_in(cell_ends) is some(at) {
+    unpadded.add(rest.first_bytes(at).trim_chars(padding))
+    unpadded.add(rest[at..at + 1])
+    rest = rest[at + 1..]
+  }
+
+  unpadded.add(rest.trim_chars(padding))
+  unpadded
 }
 
 // Other columns may share a heading, but with two for the times, either could be the wrong one.

@@ -202,7 +202,7 @@ fn largest_rename_works(folder: Path) {
 fn longest_ladder_works(folder: Path) {
   library = new_library(folder)
   var run = "carbons,time\n65535,65535\n"
-  for carbons in reverse 1..65_534 { run.add("{carbons},{carbons}\n") }
+  for carbons in reverse 1..65_534 { run.add("{carbons} , \"{carbons}\" \n") }
   io.save("{folder}/gap.csv", run)
   io.save("{folder}/whole.csv", "{run}65534,65534\n")
 
