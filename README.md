@@ -125,7 +125,7 @@ An entry that an earlier version saved under an uncleaned name keeps that name a
 
 A phase's name isn't cleaned. If a new one has an invisible character, `add_phase` fails with `InvisibleCharacter`, whose message gives the first one's code, such as U+FEFF. A phase that's already saved under such a name works as before, by the name that `phase_names` gives.
 
-A control character may be a garbled letter, so it's refused and not dropped. That's one from U+0000 to U+001F or U+007F to U+009F, apart from the white space U+0009 to U+000D and U+0085. If there's one in an added measurement's compound or run, a rename's new name or a new phase's name, the call fails with `ControlCharacter`, whose message gives that name's first one, such as U+0000. A whole batch fails, and nothing is saved. What's already saved under such a name can still be listed, found, withdrawn and renamed, and such a phase works as before.
+A control character may be a garbled letter, so it's refused and not dropped. That's one from U+0000 to U+001F or U+007F to U+009F, apart from the white space U+0009 to U+000D and U+0085. If there's one in an added measurement's compound or run, a rename's new name or a new phase's name, the call fails with `ControlCharacter`, whose message gives that name's first one, such as U+0000. A whole batch fails, and nothing is saved. What's already saved under such a name can still be listed, found, withdrawn and renamed, and such a phase works as before. Withdraw such a run before you send it again under a clean name, or it counts twice.
 
 ## The folder
 Each phase is one JSON file, and no file may exceed the size cap on your grant. At about 125 bytes an entry, 64 MiB holds half a million. Each call reads the phase's whole file, which takes a few tenths of a second at that size. So use `add_all` for a whole run, and a snapshot for many searches.
@@ -153,7 +153,7 @@ Entries and searches:
 - `measurements_in` lists each of a run's measurements once, and no others, in order of name.
 
 Adding:
-- `add` and `add_all` fail with `ControlCharacter` exactly when a compound or the run has one, and then save nothing. So does `rename` for its new name.
+- `add` and `add_all` fail with `ControlCharacter` exactly when a compound or the run has one, and then save nothing.
 - If a run already has the compound, `add` saves nothing. It returns the entry if the index is the same, and rejects any other. So however often a compound is sent in one run, its count goes up by at most one. That goes by its name, so a run that's sent again after a rename brings the old name back.
 - Any other measurement is rejected exactly when it would exceed the tolerance, or overflow the entry's 64-bit count or total. A rejection gives the true reason, and saves nothing.
 - An accepted measurement is saved under its run, or with the unlabelled ones, and nothing else changes. `add` returns the saved entry.
@@ -168,9 +168,10 @@ Withdrawing:
 
 Renaming:
 - A rename moves a compound's measurements to the cleaned new name in one save, beside any that were there, and returns the saved entry. Each keeps its run and index, unlabelled ones stay unlabelled, and no other compound changes. A run that has both names at the same index counts once.
-- If the new name is the old one, it saves nothing and returns the entry.
+- It fails with `ControlCharacter` exactly when the new name has one, and then saves nothing.
+- Otherwise, if the new name is the old one, it saves nothing and returns the entry.
 - If it fails with `NothingMatches`, `RunDiffers` or a `Rejection`, that reason and its numbers are true, and nothing is saved.
-- If the new name has no entry, it never fails with `RunDiffers` or a `Rejection`. Renaming back then restores the entry exactly, so long as the first name was already clean. That isn't so once two entries have been joined.
+- If the new name has no entry, it never fails with `RunDiffers` or a `Rejection`. Renaming back then restores the entry exactly, so long as the first name was already clean and had no control character. That isn't so once two entries have been joined.
 
 Files and failures:
 - `Library.open` only succeeds if it finds something at the granted path, and until then it only reads.
