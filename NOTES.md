@@ -48,5 +48,5 @@
 - A phase's file has no checksum, so it can be mended by hand. A wrong total that's still within the entry's range is believed, unless the entry is in some run. Then it has to agree with its `sources` in the file.
 - If a phase's file was rewritten more tightly than the library lays it out, a withdrawal saves it with no spaces or spare zeros, so that it doesn't grow. The next measurement that's added, or the next rename, lays it out as usual.
 - A change that would take a file over the size cap fails with an `io.Error` of `:too_large`, and one that can't get the lock within `max_wait` with `:busy`. Neither changes anything, and nor does any other failure but an `io.Error` of `:other`.
-- When a change ends, the writer that's next in line goes ahead of that writer's following change. The others who are waiting are in no set order. If it shows no sign of running for half a second, they may go ahead of it until it does.
+- When a change ends, the writer that's next in line goes ahead of that writer's following change. The others who are waiting are in no set order. If the one that's next shows no sign of running for half a second, they may go ahead of it until it does.
 - The time that a writer spends suspended doesn't count toward its `max_wait`.
