@@ -1,29 +1,22 @@
 # Notes
 
-## Open questions about the spec
-- Opening has to keep a new library safe from a power cut (rule 7), and never create a folder (rule 6). A grant's only call that syncs its folder's name is `make_folders`, so opening looks for the folder first, and only then calls that. A folder that's removed in the instant between the two is made again, with any that are missing above it. Closing that gap would leave the sync to the caller, and a library whose folder was made by a plain `mkdir` could be lost in a power cut. Is the gap acceptable?
-
 ## Rules that must always hold
 1. A peak between the alkanes with n and n+1 carbons never gets an index below 100n or above 100(n+1). Unless the caller allows gaps, every index comes from two such alkanes. With gaps allowed, a peak is only bounded by the ladder's two alkanes around it.
 2. A peak outside the ladder is refused, and never extrapolated.
-3. An entry's index lies between its lowest and highest accepted measurements, and their spread never exceeds the phase's tolerance.
-4. A rejected measurement leaves the entry unchanged.
-5. A search returns exactly the entries on the requested phase within the requested window, closest first. The window is measured to an entry's index, and not to its range.
-6. The library never reads, creates or changes anything outside its granted folder. Opening never creates a folder, and fails if the granted one is missing.
-7. A measurement that was accepted is never lost unless a withdrawal names it, even if other analysts add, withdraw and rename at the same time, any writer is suspended or resumed, or the power fails. A rename keeps each one's run and index. Nothing is promised if someone deletes library.lock during a write.
-8. Compound names that differ only by invisible characters, or by the kind or amount of white space where both have some, go to one entry, under one tolerance.
-9. Every phase and entry that an earlier version saved can still be read and found, under the name that it was saved with, until an analyst renames it.
-10. After any adds, withdrawals and renames, an entry's count, range and index are exactly those of its accepted measurements that haven't been withdrawn.
-11. A run counts at most once in an entry, however often it's sent, and under whatever names. Once sending it has succeeded, its accepted measurements outlive a power cut, whatever became of earlier tries.
-12. A withdrawal happens wholly or not at all, and once it succeeds it outlives a power cut. It never makes a phase's file larger, with one limit: a file that was rewritten by hand without spaces can grow if it has numbers with exponents, such as 1e3, or an entry whose spread is in the thousands. The withdrawal then goes ahead if it fits under the size cap.
-13. An earlier version may refuse a phase that has runs, but never saves over it without them.
-14. A rename happens wholly or not at all, and once it succeeds it outlives a power cut. It changes no other compound and no other phase.
-15. Spaces and tabs around a ladder's cells, quoted or not, never change its indices or whether it's refused.
-16. No call saves a new compound, run or phase name that has a control character, which is one from U+0000 to U+001F or U+007F to U+009F, apart from U+0009 to U+000D and U+0085. What's already saved under such a name can still be listed, found, withdrawn and renamed.
-17. While no change is being made, a suspended program that was only waiting delays each other change by at most 2 seconds. Once it's resumed, it carries on.
+3. Spaces and tabs around a ladder's cells, quoted or not, never change its indices or whether it's refused.
+4. An entry's count, range and index are exactly those of its accepted measurements that haven't been withdrawn. Its index lies between the lowest and the highest, and their spread never exceeds the phase's tolerance. A rejected measurement leaves the entry unchanged.
+5. A run counts at most once in an entry, however often it's sent, and under whatever names.
+6. A search returns exactly the entries on the requested phase within the requested window, closest first. The window is measured to an entry's index, and not to its range.
+7. The library never reads, creates or changes anything outside its granted folder, and opening fails if that folder is missing. The one limit is that a folder that's removed in the instant while it's being opened may be made again, with any that are missing above it, since a new library has to be safe from a power cut.
+8. An accepted measurement is never lost unless a withdrawal names it, even if other analysts add, withdraw and rename at the same time, or any writer is suspended or resumed. A rename keeps each one's run and index, and changes no other compound or phase. Nothing is promised if someone deletes library.lock during a write.
+9. A change happens wholly or not at all. Once it has succeeded it outlives a power cut, whatever became of earlier tries. That goes for a new library's folder too, but not for new folders above it.
+10. While no change is being made, a suspended program that was only waiting delays each other change by at most 2 seconds. Once it's resumed, it carries on.
+11. A withdrawal never makes a phase's file larger. The one limit is that a file that was rewritten by hand without spaces can grow if it has numbers with exponents, such as 1e3, or an entry whose spread is in the thousands. The withdrawal then goes ahead if it fits under the size cap.
+12. Compound names that differ only by invisible characters, or by the kind or amount of white space where both have some, go to one entry, under one tolerance.
+13. No call saves a new compound, run or phase name that has a control character, which is one from U+0000 to U+001F or U+007F to U+009F, apart from U+0009 to U+000D and U+0085.
+14. Whatever an earlier version saved can be listed, found, withdrawn and renamed under the name that it was saved with, even if that's uncleaned or has a control character. An earlier version may refuse a phase that has runs, but never saves over it without them.
 
 ## Other rules that a user would notice
-- Opening a library syncs its folder's name, but not those of the folders above it.
 - A ladder needs at least two alkanes, of 1 to 65,535 carbons, in any order. It's refused if one is repeated, has a negative time, or doesn't elute after the lighter ones. Any of those is the reason given, even if an alkane is missing too.
 - A ladder's CSV needs just one column headed `carbons` and one headed `time`, in lower case. A second is refused as a repeated column, whatever spaces or quotes are around either. Its other columns are ignored, whatever their headings.
 - A ladder's blank lines and rows of empty cells are skipped, with or without spaces. A quote that isn't around a whole cell, or doubled inside one, is refused.
