@@ -1,29 +1,22 @@
 import grants { fake_folder }
 import system { FakeDisk }
 import unicode
+import ./tests/helpers { batch_of, db5_file, message_of, new_library, open }
 
 with Fs, Disk, FileInfo, FileControl = FakeDisk.new()
 
-// Opens a library that has the phases DB-5 and DB-WAX.
-fn new_library() -> Library {
-  library = Library.open(fake_folder())
-  library.add_phase("DB-5", 10)
-  library.add_phase("DB-WAX", 20)
-  library
-}
-
 test "a phase is still there when the library is opened again" {
-  _ = new_library()
-  library = Library.open(fake_folder())
+  new_library().add_phase("DB-WAX", 20)
+  library = open()
   expect library.phase_names() == ["DB-5", "DB-WAX"]
   expect library.phase(" db-wax").name == "DB-WAX" and library.phase("DB-WAX").tolerance == 20
   expect library.phase("DB-1") fails UnknownPhase { name: "DB-1" }
 }
 
 test "phases are listed by name, and other files are ignored" {
-  library = Library.open(fake_folder())
+  library = open()
   for name in ["db-1", " OV-101 ", "Se\u{301}phase", "DB-5"] { library.add_phase(name, 10) }
-  for file in ["ladder.csv", "phase-notes.json", "{names.file_of("DB-5")}.bak", "old/a.json"] {
+  for file in ["ladder.csv", "phase-notes.json", "{db5_file}.bak", "old/a.json"] {
     Fs.write_file(file, "not a phase")
   }
 
@@ -35,7 +28,7 @@ fn has_control(name: Str) -> Bool {
 }
 
 test "a phase is found by the name that it was added with" (name: Text) {
-  library = Library.open(fake_folder())
+  library = open()
   typed = each("{name}x", "x{name}", "x\u{200b}{name}")
   if has_control(name) or typed.char_list().any(unicode.is_default_ignorable) {
     if has_control(name) {
@@ -56,7 +49,7 @@ test "a phase is found by the name that it was added with" (name: Text) {
 }
 
 test "a phase's name ignores case beyond ASCII too, and how an accent was typed" {
-  library = Library.open(fake_folder())
+  library = open()
   library.add_phase("β-Dex modifié", 10)
   typed = each("Β-DEX MODIFIÉ", "β-Dex modifie\u{301}", "\u{a0}β-dex modifié")
   expect library.phase(typed).name == "β-Dex modifié"
@@ -64,7 +57,7 @@ test "a phase's name ignores case beyond ASCII too, and how an accent was typed"
 }
 
 test "phases with similar names keep their own entries" {
-  library = Library.open(fake_folder())
+  library = open()
   long = "poly(dimethylsiloxane) with a share of phenyl groups of "
   phases: List<Text> = ["DB-5", "DB5", "DB 5", "DB-5ms", "{long}5%", "{long}50%"]
   for name in phases {
@@ -79,6 +72,7 @@ test "phases with similar names keep their own entries" {
 
 test "a phase can be added again, but only with the same tolerance" {
   library = new_library()
+  library.add_phase("DB-WAX", 20)
   library.add_phase("db-5", 10)
   expect library.add_phase("db-5", 15) fails ToleranceDiffers { name: "DB-5", tolerance: 10 }
   expect library.phase("DB-5").tolerance == 10 and library.phase_names() == ["DB-5", "DB-WAX"]
@@ -86,6 +80,7 @@ test "a phase can be added again, but only with the same tolerance" {
 
 test "adding a phase again keeps its entries, whichever way its tolerance differs" {
   library = new_library()
+  library.add_phase("DB-WAX", 20)
   _ = library.add("DB-5", "limonene", 1030)
   before = copy Fs.files
   library.add_phase("db-5", 10)
@@ -94,7 +89,7 @@ test "adding a phase again keeps its entries, whichever way its tolerance differ
 }
 
 test "a phase may have any visible name but a blank one" {
-  library = Library.open(fake_folder())
+  library = open()
   name = each("SE-30/OV-101", "../../etc/passwd", "/tmp/x", "..", "a\nb", "ポリ".repeat(200))
   library.add_phase(name, 5)
   expect library.phase_names() == [name]
@@ -107,11 +102,9 @@ const saved_phase = `
     "limonene": {"count": 2, "lowest": 1027.00, "highest": 1031.00, "total": 2058.00}}}
   `
 
-fn write_db5(contents: Str) { Fs.write_file(names.file_of("DB-5"), contents) }
-
 test "a saved phase is read back" {
-  write_db5(saved_phase)
-  expect Library.open(fake_folder()).phase("DB-5").entries["limonene"].index() == 1029
+  Fs.write_file(db5_file, saved_phase)
+  expect open().phase("DB-5").entries["limonene"].index() == 1029
 }
 
 test "a damaged file is reported, and isn't overwritten" {
@@ -133,31 +126,32 @@ test "a damaged file is reported, and isn't overwritten" {
     ),
   )
 
-  write_db5(damaged)
-  library = Library.open(fake_folder())
+  Fs.write_file(db5_file, damaged)
+  library = open()
   expect library.phase("DB-5") fails DamagedFile { .. }
   expect library.phase_names() fails DamagedFile { .. }
   expect library.add_phase("DB-5", 10) fails DamagedFile { .. }
   expect library.add("DB-5", "linalool", 1099) fails DamagedFile { .. }
   expect library.add_all("DB-5", batch_of([("linalool", 1099)])) fails DamagedFile { .. }
   expect library.search("DB-5", 1030, 5) fails DamagedFile { .. }
-  expect Fs.files[names.file_of("DB-5")] == damaged.bytes
+  expect Fs.files[db5_file] == damaged.bytes
 }
 
 test "a damaged file doesn't stop work on another phase" {
   library = new_library()
-  write_db5("")
+  library.add_phase("DB-WAX", 20)
+  Fs.write_file(db5_file, "")
   _ = library.add("DB-WAX", "limonene", 1200)
   expect library.search("DB-WAX", 1200, 0).size == 1
 }
 
 test "a file that can't be read isn't taken for a missing one" {
-  write_db5(saved_phase)
+  Fs.write_file(db5_file, saved_phase)
   library = Library.open(fake_folder().with_max_file_size(100))
   expect library.add_phase("DB-5", 10) fails io.Error { reason: :too_large, .. }
   expect library.search("DB-5", 1030, 5) fails io.Error { reason: :too_large, .. }
   expect library.phase_names() fails io.Error { reason: :too_large, .. }
-  expect Fs.files[names.file_of("DB-5")] == saved_phase.bytes
+  expect Fs.files[db5_file] == saved_phase.bytes
 }
 
 test "a peak goes from a ladder run to a search" {
@@ -167,7 +161,7 @@ test "a peak goes from a ladder run to a search" {
   _ = library.add("DB-5", "limonene", ladder.index_of(6.87))
   expect library.add("db-5", " limonene ", ladder.index_of(6.93)).count == 2
 
-  found = Library.open(fake_folder()).search("DB-5", 1032, 5)
+  found = open().search("DB-5", 1032, 5)
   expect found.map(each => (each.compound, each.index, each.spread)) == [("limonene", 1030, 2)]
 }
 
@@ -186,7 +180,7 @@ fn Source.load(self, rows: [Alkane], allow_gaps: Bool = false) -> Ladder {
   match self {
     :list => Ladder.new(rows, allow_gaps)
     :text => parse_ladder(run, allow_gaps)
-    :file => Library.open(fake_folder()).load_ladder("ladder.csv", allow_gaps)
+    :file => open().load_ladder("ladder.csv", allow_gaps)
   }
 }
 
@@ -255,6 +249,7 @@ test "a ladder isn't read from outside the folder" {
 
 test "a refused measurement changes no file" {
   library = new_library()
+  library.add_phase("DB-WAX", 20)
   _ = library.add("DB-5", "limonene", 1030)
   before = copy Fs.files
   expect library.add("DB-5", "limonene", 1040.01) fails Rejection.too_wide(10.01, 10)
@@ -264,8 +259,8 @@ test "a refused measurement changes no file" {
 }
 
 test "an entry takes measurements until its count or total is full" {
-  library = Library.open(fake_folder())
-  write_db5(`
+  library = open()
+  Fs.write_file(db5_file, `
     {"name": "DB-5", "tolerance": 10, "entries": {
       "air": {"count": 9223372036854775806, "lowest": 0, "highest": 0, "total": 0},
       "tar": {"count": 92233720368547, "lowest": 1000, "highest": 1000, "total": 92233720368547000}}}
@@ -318,10 +313,6 @@ test "a change that would go over the size cap changes no file" {
   expect Fs.files == before
 }
 
-fn batch_of(peaks: [(Str, Index)]) -> List<Measurement> {
-  peaks.map(((compound, index)) => Measurement { compound, index })
-}
-
 test "a batch goes on past a rejected measurement" {
   library = new_library()
   batch = batch_of([("limonene", 1030), ("limonene", 1050), ("limonene ", 1032)])
@@ -341,6 +332,7 @@ test "a batch's outcome has the entry as that measurement left it" {
 
 test "a batch and a single measurement agree on which names are one compound" {
   library = new_library()
+  library.add_phase("DB-WAX", 20)
   peaks: List<(Str, Index)> = [
     ("n-butylaniline", 1300),
     ("N-butylaniline", 1301),
@@ -413,7 +405,7 @@ fn write_uncleaned_db1() {
 
 test "a saved entry keeps its uncleaned name, and new measurements go to the cleaned one" {
   write_uncleaned_db1()
-  library = Library.open(fake_folder())
+  library = open()
   db1 = "\u{feff}DB-1"
   _ = library.add(db1, "limonene\u{200b}", 1030)
   _ = library.add_all(db1, batch_of([("ethyl\u{a0} acetate", 612)]))
@@ -424,28 +416,22 @@ test "a saved entry keeps its uncleaned name, and new measurements go to the cle
 }
 
 test "a phase's name that's pasted with a byte-order mark doesn't start a second phase" {
-  library = Library.open(fake_folder())
-  library.add_phase("DB-5", 10)
+  library = new_library()
   expect library.add_phase("\u{feff}DB-5", 10) fails InvisibleCharacter { character: '\u{feff}' }
   expect library.phase_names() == ["DB-5"]
 }
 
-fn refusal_of(name: Str) -> Text {
-  Library.open(fake_folder()).add_phase(name, 10) catch InvisibleCharacter(e) { return "{e}" }
-  "accepted"
-}
-
 test "the message has the code of the first invisible character" {
   start = "a new phase's name can't have the invisible character"
-  expect refusal_of("\u{feff}DB-5") == "{start} U+FEFF"
-  expect refusal_of("DB\u{ad}5\u{200b}") == "{start} U+00AD"
-  expect refusal_of("DB-5\u{e0001}") == "{start} U+E0001"
-  expect refusal_of(" \u{200b} ") == "{start} U+200B"
+  expect message_of(() => open().add_phase("\u{feff}DB-5", 10)) == "{start} U+FEFF"
+  expect message_of(() => open().add_phase("DB\u{ad}5\u{200b}", 10)) == "{start} U+00AD"
+  expect message_of(() => open().add_phase("DB-5\u{e0001}", 10)) == "{start} U+E0001"
+  expect message_of(() => open().add_phase(" \u{200b} ", 10)) == "{start} U+200B"
 }
 
 test "a phase that's already saved with an invisible character works as before" {
   write_uncleaned_db1()
-  library = Library.open(fake_folder())
+  library = open()
   expect library.phase_names() == ["\u{feff}DB-1"]
   library.add_phase(each("\u{feff}DB-1", " \u{feff}db-1"), 10)
   expect library.add_phase("\u{feff}DB-1", 5) fails ToleranceDiffers { tolerance: 10, .. }
@@ -454,7 +440,7 @@ test "a phase that's already saved with an invisible character works as before" 
 }
 
 test "the white space inside a phase's name is kept as it's typed" {
-  library = Library.open(fake_folder())
+  library = open()
   phases: List<Text> = ["DB  5", "DB 5", "DB\u{a0}5"]
   for name in phases { library.add_phase(name, 10) }
   expect library.phase_names() == phases

@@ -1,29 +1,15 @@
 // Names have control characters, as a fixed-width or garbled export may leave in them.
 
-import grants { fake_folder }
 import retention { ControlCharacter, Library, Measurement }
 import system { FakeDisk }
+import ./helpers { batch_of, counts, library_with, message_of, open }
 
 with Fs, Disk, FileInfo, FileControl = FakeDisk.new()
 
-fn new_library() -> Library {
-  library = Library.open(fake_folder())
-  library.add_phase("DB-5", 10)
-  _ = library.add("DB-5", "limonene", 1030, run: "A")
-  library
-}
-
-fn message_of<T: Owned, E: Shown>(call: fn() -> T fails E) -> Text {
-  _ = call() catch e { return "{e}" }
-  "accepted"
-}
-
-fn counts(library: Library) -> List<(Text, Int)> {
-  library.search("DB-5", 1030, 1000).map(one => (one.compound, one.count))
-}
+fn library_with_limonene() -> Library { library_with([("limonene", 1030, "A")]) }
 
 test "a control character doesn't make a second entry, run or phase" {
-  library = new_library()
+  library = library_with_limonene()
   expect message_of(() => library.add("DB-5", "limonene\u{0}\u{0}", 1300, run: "A"))
     .contains("U+0000")
   expect message_of(() => library.add("DB-5", "limonene", 1030, run: "A\u{0}")).contains("U+0000")
@@ -33,12 +19,8 @@ test "a control character doesn't make a second entry, run or phase" {
 }
 
 test "one control character fails a whole batch, but a tab is white space" {
-  library = new_library()
-  batch = [
-    Measurement { compound: "linalool", index: 1099 },
-    Measurement { compound: "\u{1a}", index: 1100 },
-  ]
-
+  library = library_with_limonene()
+  batch = batch_of([("linalool", 1099), ("\u{1a}", 1100)])
   expect message_of(() => library.add_all("DB-5", batch)).contains("U+001A")
   _ = library.add("DB-5", "ethyl\tacetate", 610)
   expect counts(library) == [("limonene", 1), ("ethyl acetate", 1)]
@@ -62,7 +44,7 @@ fn Way.send(self, library: Library, name: Str) -> Text {
 }
 
 test "a new name is refused for just the control characters, wherever it has one" {
-  library = new_library()
+  library = library_with_limonene()
   way = each(Way.all)
   (before, after) = each(("", "limonene"), ("DB-", "5"), ("DB-5", ""))
   for code in 0..=0xa1 {
@@ -79,7 +61,7 @@ test "a new name is refused for just the control characters, wherever it has one
 
 test "the message has the first control character, whatever else is in the name" {
   name = each("\u{1b}\u{0}", "\t\u{feff}a\u{1b}b\u{1}")
-  expect each(Way.all).send(new_library(), name).contains("U+001B")
+  expect each(Way.all).send(library_with_limonene(), name).contains("U+001B")
 }
 
 // Opens a library whose phase was saved when control characters were accepted.
@@ -96,7 +78,7 @@ fn old_library() -> Library {
       `,
   )
 
-  Library.open(fake_folder())
+  open()
 }
 
 const db1 = "DB-1\u{0}"

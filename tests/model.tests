@@ -1,11 +1,11 @@
 // Compares the library with a plain list of the accepted measurements, written from SPEC.md and
 // NOTES.md.
 
-import grants { fake_folder }
 import retention {
   Entry, Index, IndexUnits, Library, Measurement, NothingMatches, Outcome, Rejection, RunDiffers,
 }
 import system { FakeDisk }
+import ./helpers { open }
 
 with Fs, Disk, FileInfo, FileControl = FakeDisk.new()
 
@@ -256,7 +256,7 @@ fn check_withdrawal(library: Library, column: Column, what: Withdrawal, taken: [
 }
 
 fn check_steps(steps: [Step]) {
-  library = Library.open(fake_folder())
+  library = open()
   for column in Column.all { library.add_phase(column.name, hundredths(column.tolerance)) }
 
   var accepted = List<Accepted>()

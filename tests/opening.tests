@@ -4,21 +4,22 @@ import grants
 import io
 import retention { Library, Measurement }
 import system { FakeDisk }
+import ./helpers { message_of }
 
 with Fs, Disk, FileInfo, FileControl = FakeDisk.new()
 
-fn open() -> Library { Library.open(grants.writable("share/lab/library")) }
+fn open_share() -> Library { Library.open(grants.writable("share/lab/library")) }
 
 test "a library only opens once its caller has made the folder" {
-  expect open() fails io.Error { reason: :missing, .. }
+  expect open_share() fails io.Error { reason: :missing, .. }
   expect not io.exists("share")
 
   io.make_folders("share/lab")
-  expect open() fails io.Error { reason: :missing, .. }
+  expect open_share() fails io.Error { reason: :missing, .. }
   expect io.list_names("share/lab") == []
 
   io.make_folders("share/lab/library")
-  library = open()
+  library = open_share()
   expect library.phase_names() == []
   library.add_phase("DB-5", 10)
   expect library.add("DB-5", "limonene", 1030).count == 1
@@ -42,7 +43,7 @@ type Call =
 fn Call.make(self, library: Library) {
   batch = [Measurement { compound: "linalool", index: 1099 }]
   match self {
-    :open => { _ = open() }
+    :open => { _ = open_share() }
     :add_phase => library.add_phase("DB-1", 10)
     :phase_names => { _ = library.phase_names() }
     :add => { _ = library.add("DB-5", "limonene", 1030) }
@@ -62,7 +63,7 @@ fn whole_disk() -> List<(Text, io.Stat)> {
 
 test "whichever folder has gone, every call fails and leaves the whole disk as it was" {
   io.make_folders("share/lab/library")
-  library = open()
+  library = open_share()
   library.add_phase("DB-5", 10)
   io.rename(folders[each(0..folders.size)], "moved")
 
@@ -71,16 +72,11 @@ test "whichever folder has gone, every call fails and leaves the whole disk as i
   expect whole_disk() == before
 }
 
-fn refusal() -> Text {
-  _ = open() catch e { return "{e}" }
-  "opened"
-}
-
 test "the message says that it's the library's folder that is missing" {
-  expect refusal() == `". (the library's folder)": no such file or folder`
+  expect message_of(() => open_share()) == `". (the library's folder)": no such file or folder`
 }
 
 test "a file isn't opened as a library" {
   Fs.write_file("share/lab/library", "notes")
-  expect open() fails io.Error { reason: :not_folder, .. }
+  expect open_share() fails io.Error { reason: :not_folder, .. }
 }

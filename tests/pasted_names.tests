@@ -1,8 +1,8 @@
 // Names are typed with characters that can't be seen, and with any kind of white space.
 
-import grants { fake_folder }
 import retention { BlankName, Index, Library, Measurement, Outcome, Rejection }
 import system { FakeDisk }
+import ./helpers { counts, new_library }
 
 with Fs, Disk, FileInfo, FileControl = FakeDisk.new()
 
@@ -49,16 +49,6 @@ fn chars_in(ranges: [(u32, u32)]) -> List<Char> {
   }
 
   chars
-}
-
-fn new_library() -> Library {
-  library = Library.open(fake_folder())
-  library.add_phase("DB-5", 10)
-  library
-}
-
-fn counts(library: Library) -> List<(Text, Int)> {
-  library.search("DB-5", 1030, 1000).map(one => (one.compound, one.count))
 }
 
 test "no invisible character or kind of space makes a second entry" {

@@ -3,27 +3,13 @@
 import grants { fake_folder }
 import io
 import retention {
-  BlankName, DamagedFile, Entry, Index, IndexUnits, Library, Measurement, NothingMatches, Rejection,
+  BlankName, DamagedFile, Index, IndexUnits, Library, Measurement, NothingMatches, Rejection,
   RunDiffers, UnknownPhase,
 }
 import system { FakeDisk }
+import ./helpers { db5_file, library_with, new_library, numbers_of }
 
 with Fs, Disk, FileInfo, FileControl = FakeDisk.new()
-
-const db5_file = "phase-db-5-d464e65579eedece.json"
-
-// Opens a library with these measurements on DB-5, each with its compound, index and run.
-fn library_with(measurements: [(Str, Index, Str?)]) -> Library {
-  library = Library.open(fake_folder())
-  library.add_phase("DB-5", 10)
-  for (compound, index, run) in measurements { _ = library.add("DB-5", compound, index, run) }
-  library
-}
-
-// An entry's count, lowest, highest and index.
-fn numbers_of(entry: Entry) -> (Int, Index, Index, Index) {
-  (entry.count, entry.lowest, entry.highest, entry.index())
-}
 
 fn listing(library: Library, run: Str) -> List<(Text, Index)> {
   library.phase("DB-5").measurements_in(run).map(one => (one.compound, one.index))
@@ -175,7 +161,7 @@ test "an entry that was saved with nothing visible in its name can be given one"
       "\u{200b}": \{"count": 1, "lowest": 1030.00, "highest": 1030.00, "total": 1030.00}}}
     """)
 
-  library = library_with([])
+  library = new_library()
   expect library.rename("DB-5", "\u{200b}", "\u{200b}") fails BlankName {}
   expect library.rename("DB-5", "\u{200b}", "limonene").index() == 1030
 }

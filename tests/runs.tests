@@ -1,23 +1,13 @@
 // Measurements are added with the name of their run, and listed by it.
 
-import grants { fake_folder }
 import json { Json }
 import retention {
-  BlankName, Breakdown, DamagedFile, Entry, Index, Labelled, Library, Measurement, Rejection, Width,
+  BlankName, Breakdown, DamagedFile, Entry, Index, Labelled, Library, Rejection, Width,
 }
 import system { FakeDisk }
+import ./helpers { batch_of, db5_file, new_library, open, saved_text }
 
 with Fs, Disk, FileInfo, FileControl = FakeDisk.new()
-
-const db5_file = "phase-db-5-d464e65579eedece.json"
-
-fn new_library() -> Library {
-  library = Library.open(fake_folder())
-  library.add_phase("DB-5", 10)
-  library
-}
-
-fn saved_text() -> Text { Fs.files[db5_file].utf8_lossy() }
 
 test "a run counts once, however its name is typed" {
   library = new_library()
@@ -64,10 +54,6 @@ test "a blank run isn't taken for no run" {
   before = copy Fs.files
   expect library.add("DB-5", "limonene", 1030, run: each("", " ", "\u{200b}")) fails BlankName {}
   expect Fs.files == before
-}
-
-fn batch_of(peaks: [(Str, Index)]) -> List<Measurement> {
-  peaks.map(((compound, index)) => Measurement { compound, index })
 }
 
 test "a batch that's sent twice counts once" {
@@ -166,7 +152,7 @@ test "a file is damaged if an entry isn't what its measurements make it" {
   )
 
   Fs.write_file(db5_file, damaged)
-  library = Library.open(fake_folder())
+  library = open()
   expect library.add("DB-5", "linalool", 1099, run: "A") fails DamagedFile { .. }
   expect saved_text() == damaged
 }

@@ -8,10 +8,9 @@ import retention {
 import sim
 import system { FakeDisk }
 import tasks
+import ./helpers { counts, new_library, open }
 
 with Fs, Disk, FileInfo, FileControl = FakeDisk.new()
-
-fn open() -> Library { Library.open(fake_folder()) }
 
 const both_terpenes: List<Measurement> = [
   Measurement { compound: "limonene", index: 1032 },
@@ -202,8 +201,7 @@ test "a new library's folder outlives a power cut, even if its caller didn't syn
 fn new_folder() -> grants.Writable { grants.writable("lab/library") }
 
 test "a saved measurement isn't reported as :busy because its lock's file didn't close" {
-  library = open()
-  library.add_phase("DB-5", 10)
+  library = new_library()
   entry = simulate(replay: "error(Disk.close, 4, failed(busy))", () => {
     library.add("DB-5", "limonene", 1030)
   })
@@ -224,8 +222,7 @@ type Change =
 
 // Opens a library that has something for each kind of withdrawal to take out.
 fn open_with_mistakes() -> Library {
-  library = open()
-  library.add_phase("DB-5", 10)
+  library = new_library()
   _ = library.add_all("DB-5", both_terpenes, run: "Z")
   _ = library.add("DB-5", "linalool", 1100)
   library
@@ -288,8 +285,7 @@ test "a change that succeeds outlives a power cut, whatever became of an earlier
 }
 
 test "a measurement in a run counts once and outlives a power cut, whatever became of a first try" {
-  library = open()
-  library.add_phase("DB-5", 10)
+  library = new_library()
   simulate(() => sim.with_crashes(() => {
     _ = library.add("DB-5", "limonene", 1030, run: "A") catch io.Error(_) {}
   }))
@@ -300,8 +296,7 @@ test "a measurement in a run counts once and outlives a power cut, whatever beca
 }
 
 test "a batch in a run counts once and outlives a power cut, whatever became of a first try" {
-  library = open()
-  library.add_phase("DB-5", 10)
+  library = new_library()
   simulate(() => sim.with_crashes(() => {
     _ = library.add_all("DB-5", both_terpenes, run: "A") catch io.Error(_) {}
   }))
@@ -313,8 +308,7 @@ test "a batch in a run counts once and outlives a power cut, whatever became of 
 }
 
 test "a run that was recorded by a try that failed outlives a power cut once it's sent again" {
-  library = open()
-  library.add_phase("DB-5", 10)
+  library = new_library()
   simulate(replay: "error(Disk.sync_yielding, 2, failed(other))", () => {
     expect library.add_all("DB-5", both_terpenes, run: "A") fails io.Error { reason: :other, .. }
   })
@@ -393,8 +387,7 @@ test "withdrawals at the same time as an add take out only what they name" {
 
 // Opens a library that has limonene under two names, each in a run and unlabelled.
 fn open_with_two_names() -> Library {
-  library = open()
-  library.add_phase("DB-5", 10)
+  library = new_library()
   _ = library.add("DB-5", "limonen", 1028, run: "A")
   _ = library.add("DB-5", "limonen", 1029)
   _ = library.add("DB-5", "limonene", 1031, run: "B")
@@ -404,10 +397,6 @@ fn open_with_two_names() -> Library {
 
 fn mend_name(library: Library) {
   _ = library.rename("DB-5", "limonen", "limonene") catch NothingMatches(_) {}
-}
-
-fn counts() -> List<(Text, Int)> {
-  open().search("DB-5", 1030, 100).map(one => (one.compound, one.count)).sorted()
 }
 
 test "a rename happens wholly or not at all, and one that succeeds outlives a power cut"
@@ -420,7 +409,7 @@ test "a rename happens wholly or not at all, and one that succeeds outlives a po
   }))
 
   Disk.restart(Sim.below(9))
-  expect (counts() == [("limonene", 4)] and open().phase("DB-5").runs().size == 2)
+  expect (counts(open()) == [("limonene", 4)] and open().phase("DB-5").runs().size == 2)
     or (Notebook.successes == 0 and all_phases() == before)
 }
 
@@ -437,7 +426,7 @@ test "a rename whose first try failed outlives a power cut once a later one has 
   }
 
   Disk.restart(each(0..9))
-  expect counts() == [("limonene", 4)]
+  expect counts(open()) == [("limonene", 4)]
 }
 
 test "a rename at the same time as adds under both names loses nothing" {
@@ -451,9 +440,9 @@ test "a rename at the same time as adds under both names loses nothing" {
   })
 
   if under_old_name.count == 1 {
-    expect counts() == [("limonen", 1), ("limonene", 5)]
+    expect counts(open()).sorted() == [("limonen", 1), ("limonene", 5)]
   } else {
-    expect counts() == [("limonene", 6)]
+    expect counts(open()) == [("limonene", 6)]
   }
 }
 
@@ -471,7 +460,8 @@ test "of a rename and a measurement that only fit one at a time, just one is acc
   )
 
   expect is_renamed != is_added
-  expect counts() == if is_renamed { [("limonene", 4)] } else { [("limonen", 2), ("limonene", 3)] }
+  expect counts(open()).sorted()
+    == if is_renamed { [("limonene", 4)] } else { [("limonen", 2), ("limonene", 3)] }
 }
 
 test "two analysts who rename in opposite directions leave one entry with every measurement" {
@@ -483,5 +473,5 @@ test "two analysts who rename in opposite directions leave one entry with every 
     )
   })
 
-  expect counts() is [("limonen" | "limonene", 4)]
+  expect counts(open()) is [("limonen" | "limonene", 4)]
 }

@@ -2,14 +2,13 @@
 
 import grants { fake_folder }
 import io
-import retention { Index, Library }
+import retention { Index }
 import sim
 import system { FakeDisk }
 import tasks
+import ./helpers { open }
 
 with Fs, Disk, FileInfo, FileControl = FakeDisk.new()
-
-fn open() -> Library { Library.open(fake_folder()) }
 
 // Adds limonene as a program of its own, and returns whether that succeeded.
 fn add_in_program(index: Index) -> Bool {

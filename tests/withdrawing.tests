@@ -4,27 +4,15 @@ import grants { fake_folder }
 import io
 import json
 import retention {
-  BlankName, DamagedFile, Index, IndexUnits, Library, Measurement, NothingMatches, Rejection,
+  BlankName, DamagedFile, Entry, Index, IndexUnits, Library, Measurement, NothingMatches, Rejection,
   UnknownPhase,
 }
 import system { FakeDisk }
+import ./helpers { batch_of, db5_file, new_library, numbers_of, saved_text }
 
 with Fs, Disk, FileInfo, FileControl = FakeDisk.new()
 
-const db5_file = "phase-db-5-d464e65579eedece.json"
-
-fn new_library() -> Library {
-  library = Library.open(fake_folder())
-  library.add_phase("DB-5", 10)
-  library
-}
-
-// The count, lowest, highest and index of a compound's entry on DB-5.
-fn numbers_of(library: Library, compound: Str) -> (Int, Index, Index, Index) {
-  phase = library.phase("DB-5")
-  entry = phase.entries[compound]
-  (entry.count, entry.lowest, entry.highest, entry.index())
-}
+fn entry_of(library: Library, compound: Str) -> Entry { library.phase("DB-5").entries[compound] }
 
 test "once a mistyped measurement is withdrawn, the true ones are accepted" {
   library = new_library()
@@ -36,7 +24,7 @@ test "once a mistyped measurement is withdrawn, the true ones are accepted" {
 
   _ = library.add("DB-5", "limonene", 1030, run: "B")
   _ = library.add("DB-5", "limonene", 1031, run: "C")
-  expect numbers_of(library, "limonene") == (2, 1030, 1031, 1030.5)
+  expect numbers_of(entry_of(library, "limonene")) == (2, 1030, 1031, 1030.5)
 }
 
 test "a range keeps its end for as long as some measurement is there" {
@@ -45,9 +33,9 @@ test "a range keeps its end for as long as some measurement is there" {
   _ = library.add("DB-5", "limonene", 1030, run: "B")
   _ = library.add("DB-5", "limonene", 1035.01, run: "C")
   expect library.withdraw("DB-5", "limo\u{200b}nene", run: "A").compound == "limonene"
-  expect numbers_of(library, "limonene") == (2, 1030, 1035.01, 1032.5)
+  expect numbers_of(entry_of(library, "limonene")) == (2, 1030, 1035.01, 1032.5)
   _ = library.withdraw("DB-5", "limonene", run: " B\u{200b}")
-  expect numbers_of(library, "limonene") == (1, 1035.01, 1035.01, 1035.01)
+  expect numbers_of(entry_of(library, "limonene")) == (1, 1035.01, 1035.01, 1035.01)
 }
 
 test "a withdrawn measurement is judged afresh if it's added again" {
@@ -83,10 +71,6 @@ test "a withdrawal with a slip in a name changes nothing" {
   expect Fs.files == before
 }
 
-fn batch_of(peaks: [(Str, Index)]) -> List<Measurement> {
-  peaks.map(((compound, index)) => Measurement { compound, index })
-}
-
 test "withdrawing a run with a bad ladder narrows each entry that it had spread" {
   library = new_library()
   _ = library.add_all("DB-5", batch_of([("limonene", 1030), ("linalool", 1099)]), run: "A")
@@ -102,8 +86,8 @@ test "withdrawing a run with a bad ladder narrows each entry that it had spread"
   expect library.withdraw_run("DB-5", each("B", " B\u{200b}")) == listed
 
   expect not library.phase("DB-5").entries.has("camphor")
-  expect numbers_of(library, "linalool") == (1, 1099, 1099, 1099)
-  expect numbers_of(library, "limonene") == (2, 1030, 1031, 1030.5)
+  expect numbers_of(entry_of(library, "linalool")) == (1, 1099, 1099, 1099)
+  expect numbers_of(entry_of(library, "limonene")) == (2, 1030, 1031, 1030.5)
   merged = library.add("DB-5", "limonene", 1027, run: "D")
   expect (merged.count, merged.index(), merged.spread()) == (3, 1029.33, 4)
 }
@@ -126,10 +110,10 @@ test "measurements that were saved before there were runs are withdrawn apart fr
 
   if each(true, false) {
     _ = library.withdraw_run("DB-5", "A")
-    expect numbers_of(library, "limonene") == (3, 1028, 1033, 1030.33)
+    expect numbers_of(entry_of(library, "limonene")) == (3, 1028, 1033, 1030.33)
   } else {
     expect listed.unlabelled == library.withdraw_unlabelled("DB-5", "limonene")
-    expect numbers_of(library, "limonene") == (1, 1036, 1036, 1036)
+    expect numbers_of(entry_of(library, "limonene")) == (1, 1036, 1036, 1036)
   }
 }
 
@@ -210,7 +194,7 @@ test "a withdrawal works at the size cap, however tightly the file was written" 
   _ = library.add("DB-5", "limonene", 999, run: "A")
   _ = library.add("DB-5", "limonene", 1000.55, run: "B")
 
-  usual = Fs.files[db5_file].utf8_lossy()
+  usual = saved_text()
   unspaced = usual.words().list().join("")
   written = each(usual, unspaced, unspaced.replace(".00", "").replace(".50", ".5"))
   Fs.write_file(db5_file, written)
@@ -219,7 +203,7 @@ test "a withdrawal works at the size cap, however tightly the file was written" 
   withdrawal.make(Library.open(fake_folder().with_max_file_size(written.size)), "DB-5")
   expect Fs.files[db5_file].size < written.size
   expect library.phase("DB-5").entries.size == 31
-  expect numbers_of(library, "limonene") == match withdrawal {
+  expect numbers_of(entry_of(library, "limonene")) == match withdrawal {
     :one | :run => (2, 1000.5, 1000.55, 1000.52)
     :unlabelled => (2, 999, 1000.55, 999.78)
   }

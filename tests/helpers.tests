@@ -1,0 +1,50 @@
+// What the tests share. It only uses the package as a caller would.
+
+import grants { fake_folder }
+import retention { Entry, Index, Library, Measurement }
+import system { FakeDisk }
+
+with Fs, Disk, FileInfo, FileControl = FakeDisk.new()
+
+// This is written out, so that a change to how files are named can't go unnoticed.
+pub const db5_file = "phase-db-5-d464e65579eedece.json"
+
+// Opens the library in the test's folder, and adds nothing to it.
+pub fn open() -> Library { Library.open(fake_folder()) }
+
+// Opens the library, and gives it the phase DB-5 with a tolerance of 10.
+pub fn new_library() -> Library {
+  library = open()
+  library.add_phase("DB-5", 10)
+  library
+}
+
+// Returns a new library with these measurements on DB-5, each with its compound, index and run.
+pub fn library_with(measurements: [(Str, Index, Str?)]) -> Library {
+  library = new_library()
+  for (compound, index, run) in measurements { _ = library.add("DB-5", compound, index, run) }
+  library
+}
+
+pub fn batch_of(peaks: [(Str, Index)]) -> List<Measurement> {
+  peaks.map(((compound, index)) => Measurement { compound, index })
+}
+
+// The compound and count of each entry on DB-5, from the one that's closest to 1030.
+pub fn counts(library: Library) -> List<(Text, Int)> {
+  library.search("DB-5", 1030, 1000).map(one => (one.compound, one.count))
+}
+
+// An entry's count, lowest, highest and index.
+pub fn numbers_of(entry: Entry) -> (Int, Index, Index, Index) {
+  (entry.count, entry.lowest, entry.highest, entry.index())
+}
+
+// What DB-5's file has in it.
+pub fn saved_text() -> Text { Fs.files[db5_file].utf8_lossy() }
+
+// The message that a call fails with, or else "accepted".
+pub fn message_of<T: Owned, E: Shown>(call: fn() -> T fails E) -> Text {
+  _ = call() catch e { return "{e}" }
+  "accepted"
+}
