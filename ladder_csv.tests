@@ -1,3 +1,8 @@
+import system { FakeDisk }
+import ./tests/helpers { Source }
+
+with Fs, Disk, FileInfo, FileControl = FakeDisk.new()
+
 test "a spreadsheet's export is read, whatever other columns it has" {
   ladder = parse("\u{feff}name, time, carbons\r\ndecane, 6.5, 10\r\n\"undecane\", 8.5, 11\r\n")
   expect ladder.alkanes == [Alkane { carbons: 10, time: 6.5 }, Alkane { carbons: 11, time: 8.5 }]
@@ -45,14 +50,14 @@ test "a time that's too small to show is zero" {
 }
 
 test "each row becomes an alkane, with its time to the last place" (gaps: List<u32>) {
-  var run = List<Alkane>(), time: Time = 0, rows = ""
+  var alkanes = List<Alkane>(), time: Time = 0, rows = ""
   for gap in gaps.first_items(50) + List.filled(60, u32(999_999)) {
-    run.push(Alkane { carbons: Carbons(run.size + 1), time })
-    rows = "{run.size},{time}\n{rows}"
+    alkanes.push(Alkane { carbons: Carbons(alkanes.size + 1), time })
+    rows = "{alkanes.size},{time}\n{rows}"
     time += Time.units(Int(gap) + 1)
   }
 
-  expect parse("carbons,time\n{rows}").alkanes == run
+  expect parse("carbons,time\n{rows}").alkanes == alkanes
 }
 
 test "a bad cell is refused, with its line and column" {
@@ -69,7 +74,7 @@ test "a carbon number has to be a whole number from 1" {
   }
 }
 
-test "a file that isn't a ladder run is refused" {
+test "a file that isn't a ladder is refused" {
   expect parse("") fails csv.RecordError { .. }
   expect parse("carbons,area\n10,6\n11,8\n") fails csv.RecordError { column: "time", .. }
   expect parse("carbons,time\n") fails BadLadder.too_few_alkanes
@@ -78,16 +83,25 @@ test "a file that isn't a ladder run is refused" {
   expect parse("carbons,time\n10,6\n10,6\n11,8\n") fails BadLadder.repeated(10)
 }
 
+test "a stray CR is refused, even at the end of a line" {
+  expect parse("carbons,time\n10,6\r\r\n11,9\n") fails csv.ParseError { line: 2, kind: :bare_cr }
+}
+
 test "an export may have two other columns with the same heading" {
   ladder = parse("carbons,time,unit,area,unit\n10,6,min,812,pA*s\n11,9,min,790,pA*s\n")
   expect ladder.alkanes == [Alkane { carbons: 10, time: 6 }, Alkane { carbons: 11, time: 9 }]
 }
 
-// A few common headings are listed, so that repeats come up often.
-type Heading = unit | blank | space | any(Text)
-data OtherColumn { heading: Heading, cell: Text, place: u8 }
+test "other headings may still repeat" {
+  contents = "carbons, time, note, note\n10, 6, a, b\n11, 9, c, d\n"
+  expect each(Source.all).load(contents).index_of(6.87) == 1029
+}
 
-fn Heading.written(self) -> Text {
+// A few common headings are listed, so that repeats come up often.
+type OtherHeading = unit | blank | space | any(Text)
+data OtherColumn { heading: OtherHeading, cell: Text, place: u8 }
+
+fn OtherHeading.written(self) -> Text {
   match self {
     :unit => "unit"
     :blank => ""
@@ -123,14 +137,129 @@ test "it isn't guessed which of two columns has the carbons or the times" {
   }
 }
 
-test "two headings for the carbons or the times are refused even if they differ in spaces" {
-  again = each(" carbons", "time\t")
-  expect parse("carbons,time,{again}\n10,6,7\n11,9,10\n") fails csv.ParseError {
+test "a repeated column is refused whatever spaces are around its headings" {
+  header = each(
+    "carbons,time, carbons",
+    "carbons,time,time\t",
+    "carbons, time, time",
+    "carbons,time, time",
+    `carbons, "time", time`,
+    "time, carbons, carbons",
+  )
+
+  rows = each("10,6,7\n11,9,10\n", "10, 6.00, 6.40\n11, 9.00, 9.40\n")
+  expect each(Source.all).load("{header}\n{rows}") fails csv.ParseError {
     line: 1,
     kind: :duplicate_column,
   }
 }
 
-test "a stray CR is refused, even at the end of a line" {
-  expect parse("carbons,time\n10,6\r\r\n11,9\n") fails csv.ParseError { line: 2, kind: :bare_cr }
+table Pad | typed: Str {
+  nothing | ""
+  space   | " "
+  tab     | "\t"
+  several | " \t  "
+}
+
+type Heading = carbons | time | note
+
+// How a cell is typed. `inside` has the spaces inside its quotes, if it has any quotes.
+data Style { before: Pad, inside: (Pad, Pad)?, after: Pad }
+
+fn Style.typed(self, cell: Str) -> Text {
+  quoted = @inside.map(((first, last)) => "\"{first.typed}{cell}{last.typed}\"")
+  "{@before.typed}{quoted else cell}{@after.typed}"
+}
+
+type Header = List<(Heading, Style)> where 1 <= it.size <= 5
+
+test "a ladder is read exactly if it has one column for each number" (header: Header) {
+  headings = header.map(((heading, _)) => heading)
+  var contents = header.map(((heading, style)) => style.typed(heading.name)).join(",")
+  for (carbons, time) in [(10, 6), (11, 9)] {
+    contents.add(
+      "\n" + headings.map(one => "{if one is :carbons { carbons } else { time }}").join(",")
+    )
+  }
+
+  source = each(Source.all)
+  counts = [Heading.carbons, Heading.time].map(needed => headings.count(one => one == needed))
+  if counts.any(count => count > 1) {
+    expect source.load(contents) fails csv.ParseError { line: 1, kind: :duplicate_column }
+  } else if counts.has(0) {
+    expect source.load(contents) fails csv.RecordError { .. }
+  } else {
+    expect source.load(contents).index_of(6.87) == 1029
+  }
+}
+
+test "spaces around a quoted cell are ignored" {
+  rows: List<Text> = each(
+    ["carbons, time, name", `10, 6, "decane"`, `11, 9, "undecane"`],
+    [`"carbons", "name" , "time"`, `10, "decane, n-" , 6`, `11, "undecane, n-", "9"`],
+  )
+
+  expect each(Source.all).load(rows.join("\n")).index_of(6.87) == 1029
+}
+
+test "any other stray quote is refused" {
+  (name, kind) = each(
+    (`dec"ane`, csv.ErrorKind.bare_quote),
+    (`n- "decane"`, csv.ErrorKind.bare_quote),
+    (`"decane" n-`, csv.ErrorKind.text_after_quote),
+    (`"dec" "ane"`, csv.ErrorKind.text_after_quote),
+  )
+
+  rows: List<Text> = [`"carbons", "name" , "time"`, "10, {name}, 6", `11, "undecane, n-", "9"`]
+  expect each(Source.all).load(rows.join("\n")) fails csv.ParseError(e)
+    and e == csv.ParseError { line: 2, kind }
+}
+
+// Lines that a good ladder may have among its own, and some that spoil it.
+table Line    | cells: List<Text> {
+  blank       | [""]
+  empty_cells | ["", "", ""]
+  too_short   | ["12", "13"]
+  quoted      | [`"12"`, `"13.2"`, `""`]
+  with_comma  | ["12", "13.2", `"a, ""b"" , c"`]
+  two_lines   | ["12", "13.2", "\"a \n b\""]
+  bad_time    | ["12", "late", ""]
+  stray_quote | ["12", "13.2", `5" pipe`]
+  after_quote | ["12", "13.2", `"a" b`]
+  unclosed    | ["12", "13.2", `"a`]
+}
+
+type Extras = List<(Line, u8)> where it.size <= 2
+
+// The ladder's alkanes, or the reason that it's refused.
+fn outcome_of(source: Source, contents: Str) -> Text {
+  "{source.load(contents).alkanes}" catch e { "{e}" }
+}
+
+test "spaces around cells never change a ladder, or why it's refused" (
+  extras: Extras,
+  pads: [[(Pad, Pad); 3]; 5],
+  is_from_windows: Bool,
+) {
+  var rows: List<List<Text>> = [
+    [`"carbons"`, "time", `"name"`],
+    ["10", `"6"`, "decane"],
+    ["11", "9", `"undecane"`],
+  ]
+  for (line, place) in extras { rows.insert(Int(place) % (rows.size + 1), line.cells) }
+
+  spaced = List.filled_by(rows.size, row => List.filled_by(rows[row].size, column => {
+    (before, after) = pads[row][column]
+    "{before.typed}{rows[row][column]}{after.typed}"
+  }))
+
+  (start, ending) = if is_from_windows { ("\u{feff}", "\r\n") } else { ("", "\n") }
+  texts = [rows, spaced].map(cells => start + cells.map(row => row.join(",")).join(ending))
+  source = each(Source.all)
+  expect outcome_of(source, texts[1]) == outcome_of(source, texts[0])
+}
+
+test "a line or a row that has only spaces is skipped, as an empty one is" {
+  contents = " \ncarbons, time\n10, 6\n{each(" ", " ,\t")}\n11, 9\n "
+  expect each(Source.all).load(contents).index_of(6.87) == 1029
 }

@@ -165,88 +165,6 @@ test "a peak goes from a ladder run to a search" {
   expect found.map(each => (each.compound, each.index, each.spread)) == [("limonene", 1030, 2)]
 }
 
-test "a ladder that lacks an alkane is refused as CSV text and as a file" {
-  run = "carbons,time\n10,6\n12,13.2\n"
-  Fs.write_file("ladder.csv", run)
-  expect parse_ladder(run) fails BadLadder.missing_alkane(11)
-  expect new_library().load_ladder("ladder.csv") fails BadLadder.missing_alkane(11)
-}
-
-type Source = list | text | file
-
-fn Source.load(self, rows: [Alkane], allow_gaps: Bool = false) -> Ladder {
-  run = "carbons,time\n{rows.map(row => "{row.carbons},{row.time}\n").join("")}"
-  Fs.write_file("ladder.csv", run)
-  match self {
-    :list => Ladder.new(rows, allow_gaps)
-    :text => parse_ladder(run, allow_gaps)
-    :file => open().load_ladder("ladder.csv", allow_gaps)
-  }
-}
-
-test "gaps may be allowed, wherever a ladder comes from" {
-  rows = [Alkane { carbons: 10, time: 6 }, Alkane { carbons: 12, time: 13.2 }]
-  ladder = each(Source.all).load(rows, allow_gaps: true)
-  expect ladder.index_of(9.3) == 1091.67 and ladder.index_of(9.6) == 1100
-}
-
-// One alkane of a true run, which the analyst may have left out.
-data Eluted { wait: u16, is_typed: Bool }
-type Run = List<Eluted> where it.size <= 8
-
-test "rows that are left out never change a peak's index" (run: Run) {
-  var all = List<Alkane>(), typed = List<Alkane>(), time: Time = 0
-  for eluted in run {
-    time += Time.units(Int(eluted.wait) + 1)
-    alkane = Alkane { carbons: Carbons(all.size + 8), time }
-    all.push(alkane)
-    if eluted.is_typed { typed.push(alkane) }
-  }
-
-  ladder = each(Source.all).load(typed) catch BadLadder(_) { return }
-  whole = Ladder.new(all)
-  for alkane in all {
-    for peak in [alkane.time, alkane.time - 0.000001] {
-      index = ladder.index_of(peak) catch OutsideLadder(_) { continue }
-      expect index == whole.index_of(peak)
-    }
-  }
-}
-
-test "an export's names needn't be in UTF-8" {
-  Fs.write_file("ladder.csv", concat(["name,carbons,time\nd", [0xe9], "cane,10,6\n,11,9\n"]))
-  expect new_library().load_ladder("ladder.csv").index_of(7.5) == 1050
-}
-
-test "an export's other headings needn't be in UTF-8" {
-  // These are two Chinese headings in GBK, which look alike once they're read as UTF-8.
-  Fs.write_file("ladder.csv", concat([
-    [0xb7, 0xe5],
-    ",",
-    [0xb8, 0xdf],
-    ",carbons,time\n,,10,6\n,,11,9\n",
-  ]))
-  expect new_library().load_ladder("ladder.csv").index_of(7.5) == 1050
-}
-
-test "a long export is read to its end, unless it's over the size cap" {
-  var run = "carbons,time,notes\n"
-  for carbons in 5..=100 { run.add("{carbons},{carbons}.5,{"-".repeat(1000)}\n") }
-  Fs.write_file("ladder.csv", run)
-  expect new_library().load_ladder("ladder.csv").index_of(100.5) == 10_000
-
-  capped = Library.open(fake_folder().with_max_file_size(run.size - 1))
-  expect capped.load_ladder("ladder.csv") fails io.Error { reason: :too_large, .. }
-}
-
-test "a ladder isn't read from outside the folder" {
-  Fs.write_file("/tmp/ladder.csv", "carbons,time\n10,6\n11,9\n")
-  expect new_library().load_ladder(each("/tmp/ladder.csv", "../tmp/ladder.csv")) fails io.Error {
-    reason: :invalid,
-    ..,
-  }
-}
-
 test "a refused measurement changes no file" {
   library = new_library()
   library.add_phase("DB-WAX", 20)

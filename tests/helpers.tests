@@ -1,7 +1,7 @@
 // What the tests share. It only uses the package as a caller would.
 
 import grants { fake_folder }
-import retention { Entry, Index, Library, Measurement }
+import retention { Entry, Index, Ladder, Library, Measurement }
 import system { FakeDisk }
 
 with Fs, Disk, FileInfo, FileControl = FakeDisk.new()
@@ -47,4 +47,13 @@ pub fn saved_text() -> Text { Fs.files[db5_file].utf8_lossy() }
 pub fn message_of<T: Owned, E: Shown>(call: fn() -> T fails E) -> Text {
   _ = call() catch e { return "{e}" }
   "accepted"
+}
+
+// The two ways for a ladder's CSV to reach the package.
+pub type Source = text | file
+
+pub fn Source.load(self, contents: Str, allow_gaps: Bool = false) -> Ladder {
+  if self is :text { return retention.parse_ladder(contents, allow_gaps) }
+  Fs.write_file("ladder.csv", contents)
+  open().load_ladder("ladder.csv", allow_gaps)
 }
