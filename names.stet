@@ -1,13 +1,6 @@
-// Decides which names mean the same thing, and what a phase's file is called.
+// Decides which names mean the same thing.
 
-import codec
-import sha256
 import unicode
-
-const file_prefix = "phase-"
-const file_suffix = ".json"
-const hint_size = 40
-const hash_size = 16
 
 // A name has nothing but spaces in it, or for a compound or a run, spaces and invisible characters.
 pub data BlankName {}
@@ -140,24 +133,3 @@ spec fn is_control(c: Char) -> Bool {
 
 // Two names with the same key are one phase, as "DB-5ms" and "db-5MS" are.
 pub fn phase_key(name: Str) -> Text { unicode.name_key(name) }
-
-// Returns a name such as "phase-db-5-1a2b3c4d5e6f7a8b.json". A phase's own name may be long, or
-// have a slash, as "SE-30/OV-101" does. So the file has only a hint of it for people, and a hash
-// to tell it from the others. Changing this would hide the phases that are already saved.
-pub fn file_of(phase: Str) -> Text {
-  key = phase_key(phase)
-  var hint = ""
-  for byte in key.bytes.first_items(hint_size) {
-    hint.push(if byte is 'a'..='z' | '0'..='9' { byte } else { '-' })
-  }
-
-  hash = codec.hex(sha256.sha256(key))
-  "{file_prefix}{hint}-{hash.first_bytes(hash_size)}{file_suffix}"
-}
-
-// The folder may hold other files too, such as ladder runs and backups.
-pub fn is_phase_file(file: Str) -> Bool {
-  stem = file.strip_prefix(file_prefix)?.strip_suffix(file_suffix) else return false
-  (_, ending) = stem.cut_last('-')
-  ending is some(hash) and hash.size == hash_size and codec.from_hex(hash) is not none
-}

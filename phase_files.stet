@@ -1,10 +1,17 @@
 // Keeps each phase in a JSON file of its own, in the granted folder.
 
+import codec
 import grants
 import io
 import json
+import sha256
 import ./names
 import ./phase { Phase }
+
+const file_prefix = "phase-"
+const file_suffix = ".json"
+const hint_size = 40
+const hash_size = 16
 
 // A phase's file can't be used. It's left as it is, for someone to mend or restore.
 pub data DamagedFile { file: Text, reason: Text }
@@ -21,7 +28,7 @@ pub fn load(folder: grants.Readable, name: Str) -> Phase? fails DamagedFile | io
   }
 
   // The phase is just what its file says, and a file that can't be read isn't taken for none.
-  claim before grants.Readable.read(_, file, _) { file == names.file_of(name) }
+  claim before grants.Readable.read(_, file, _) { file == file_of(name) }
   claim if succeeds {
     if result is some(phase) {
       last grants.Readable.read returned contents and holds(contents, phase)
@@ -40,7 +47,7 @@ pub fn load(folder: grants.Readable, name: Str) -> Phase? fails DamagedFile | io
     }
   }
 
-  file = names.file_of(name)
+  file = file_of(name)
   contents = folder.read(file) catch io.Error { reason: :missing, .. } { return none }
   phase = decode(file, contents)
   if names.phase_key(phase.name) != names.phase_key(name) { fail misplaced(file, phase) }
@@ -51,9 +58,9 @@ pub fn load(folder: grants.Readable, name: Str) -> Phase? fails DamagedFile | io
 pub fn list(folder: grants.Readable) -> List<Text> fails DamagedFile | io.Error {
   var found = List<Text>()
   for file in folder.list_names(".") {
-    if not names.is_phase_file(file) { continue }
+    if not is_phase_file(file) { continue }
     phase = decode(file, folder.read(file))
-    if names.file_of(phase.name) != file { fail misplaced(file, phase) }
+    if file_of(phase.name) != file { fail misplaced(file, phase) }
     found.push(phase.name)
   }
 
@@ -64,12 +71,12 @@ pub fn list(folder: grants.Readable) -> List<Text> fails DamagedFile | io.Error 
 pub fn save(folder: grants.Writable, phase: Phase) fails io.Error {
   claim never uses files except [grants.Writable.save]
   claim before grants.Writable.save(_, file, contents) {
-    file == names.file_of(phase.name) and holds(contents, phase)
+    file == file_of(phase.name) and holds(contents, phase)
   }
 
   claim grants.Writable.save called and succeeds == (grants.Writable.save returned _)
 
-  folder.save(names.file_of(phase.name), laid_out(phase))
+  folder.save(file_of(phase.name), laid_out(phase))
 }
 
 // Saves a phase that has only lost measurements, in no more room than its file takes now. The usual
@@ -77,8 +84,7 @@ pub fn save(folder: grants.Writable, phase: Phase) fails io.Error {
 pub fn save_smaller(folder: grants.Writable, phase: Phase) fails io.Error {
   claim never uses files except [grants.Readable.stat, grants.Writable.save]
   claim before grants.Writable.save(_, file, contents) {
-    file == names.file_of(phase.name)
-      and any same: Phase { holds(contents, same) and same == phase }
+    file == file_of(phase.name) and any same: Phase { holds(contents, same) and same == phase }
   }
 
   claim succeeds == (grants.Writable.save returned _)
@@ -86,7 +92,7 @@ pub fn save_smaller(folder: grants.Writable, phase: Phase) fails io.Error {
     grants.Readable.stat failed _ or grants.Writable.save failed _
   }
 
-  file = names.file_of(phase.name)
+  file = file_of(phase.name)
   usual = laid_out(phase)
   if folder.readable.stat(file) is some(now) and usual.size > now.size {
     tight = without_spare_zeros(json.encode(phase))
@@ -125,7 +131,28 @@ pub fn sync(folder: grants.Writable, name: Str) fails io.Error {
   claim never uses files except [grants.Writable.sync_parent]
   claim succeeds == (grants.Writable.sync_parent returned _)
 
-  folder.sync_parent(names.file_of(name))
+  folder.sync_parent(file_of(name))
+}
+
+// Returns a name such as "phase-db-5-1a2b3c4d5e6f7a8b.json". A phase's own name may be long, or
+// have a slash, as "SE-30/OV-101" does. So the file has only a hint of it for people, and a hash
+// to tell it from the others. Changing this would hide the phases that are already saved.
+fn file_of(phase: Str) -> Text {
+  key = names.phase_key(phase)
+  var hint = ""
+  for byte in key.bytes.first_items(hint_size) {
+    hint.push(if byte is 'a'..='z' | '0'..='9' { byte } else { '-' })
+  }
+
+  hash = codec.hex(sha256.sha256(key))
+  "{file_prefix}{hint}-{hash.first_bytes(hash_size)}{file_suffix}"
+}
+
+// The folder may hold other files too, such as ladder runs and backups.
+fn is_phase_file(file: Str) -> Bool {
+  stem = file.strip_prefix(file_prefix)?.strip_suffix(file_suffix) else return false
+  (_, ending) = stem.cut_last('-')
+  ending is some(hash) and hash.size == hash_size and codec.from_hex(hash) is not none
 }
 
 // Decoding tests the claims on Phase and Entry, so an edit by hand can't break them.

@@ -2,7 +2,7 @@
 
 import retention { ControlCharacter, Library, Measurement }
 import system { FakeDisk }
-import ./helpers { batch_of, counts, library_with, message_of, open }
+import ./helpers { batch_of, counts, has_control, library_with, message_of, open }
 
 with Fs, Disk, FileInfo, FileControl = FakeDisk.new()
 
@@ -50,8 +50,9 @@ test "a new name is refused for just the control characters, wherever it has one
   for code in 0..=0xa1 {
     _ = library.add("DB-5", "limonen", 1030)
     files = copy Fs.files
-    message = way.send(library, "{before}{Char(u8(code))}{after}")
-    if code is 0..=0x8 | 0xe..=0x1f | 0x7f..=0x84 | 0x86..=0x9f {
+    name = "{before}{Char(u8(code))}{after}"
+    message = way.send(library, name)
+    if has_control(name) {
       expect message.contains("U+{code.hex(4).upper_ascii()}") and Fs.files == files
     } else {
       expect message == "accepted"

@@ -57,3 +57,21 @@ pub fn Source.load(self, contents: Str, allow_gaps: Bool = false) -> Ladder {
   Fs.write_file("ladder.csv", contents)
   open().load_ladder("ladder.csv", allow_gaps)
 }
+
+// This is the tests' own list of the control characters, which doesn't share the package's.
+pub fn has_control(name: Str) -> Bool {
+  name.char_list().any(c => Int(c) is 0..=0x8 | 0xe..=0x1f | 0x7f..=0x84 | 0x86..=0x9f)
+}
+
+// Writes a phase as it was saved before names were cleaned, under the file name that it got then.
+pub fn write_uncleaned_db1() {
+  Fs.write_file(
+    "phase----db-1-d0a9d5b62c230ca9.json",
+    """
+      \{"name": "\u{feff}DB-1", "tolerance": 10.00, "entries": \{
+        "limonene\u{200b}": \{"count": 1, "lowest": 1090.00, "highest": 1090.00, "total": 1090.00},
+        "ethyl\u{a0} acetate": \{"count": 1, "lowest": 610.00, "highest": 610.00, "total": 610.00},
+        "\u{200b}": \{"count": 1, "lowest": 600.00, "highest": 600.00, "total": 600.00}}}
+      """,
+  )
+}
