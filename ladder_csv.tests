@@ -1,5 +1,6 @@
 import system { FakeDisk }
-import ./tests/helpers { Source }
+import ./ladder { OutsideLadder }
+import ./tests/helpers { Source, message_of }
 
 with Fs, Disk, FileInfo, FileControl = FakeDisk.new()
 
@@ -81,6 +82,15 @@ test "a file that isn't a ladder is refused" {
   expect parse("carbons,time\n10,8\n11,6\n") fails BadLadder.out_of_order(_, _)
   expect parse("carbons,time\n10,-6\n11,8\n") fails BadLadder.negative_time(_)
   expect parse("carbons,time\n10,6\n10,6\n11,8\n") fails BadLadder.repeated(10)
+}
+
+fn message_for(rows: Str) -> Text { message_of(() => parse("carbons,time\n{rows}")) }
+
+test message_for {
+  "10,6"             => "a ladder needs at least two alkanes"
+  "10,-1\n11,9"      => "C10 has a negative time"
+  "10,6\n10,7\n11,9" => "C10 is in the ladder twice"
+  "10,9\n11,6"       => "C11 has to elute after C10"
 }
 
 test "a stray CR is refused, even at the end of a line" {
@@ -213,6 +223,13 @@ test "any other stray quote is refused" {
   rows: List<Text> = [`"carbons", "name" , "time"`, "10, {name}, 6", `11, "undecane, n-", "9"`]
   expect each(Source.all).load(rows.join("\n")) fails csv.ParseError(e)
     and e == csv.ParseError { line: 2, kind }
+}
+
+test "two ditto marks quote what's between them, and so hide a row" {
+  ladder = parse("carbons,time,note\n10,6,fresh\n11,9,\"\n12,13.2,\"\n")
+  expect ladder.alkanes.last()?.carbons == 11
+  expect ladder.index_of(6.87) == 1029
+  expect ladder.index_of(9.3) fails OutsideLadder { .. }
 }
 
 // Lines that a good ladder may have among its own, and some that spoil it.

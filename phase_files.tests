@@ -1,8 +1,10 @@
 import grants { fake_folder }
 import system { FakeDisk }
 import unicode
-import ./retention { ControlCharacter, InvisibleCharacter, Library }
-import ./tests/helpers { batch_of, db5_file, has_control, new_library, open }
+import ./retention { ControlCharacter, InvisibleCharacter, Library, Rejection }
+import ./tests/helpers {
+  batch_of, db5_file, has_control, library_with, message_of, new_library, open, saved_text,
+}
 
 with Fs, Disk, FileInfo, FileControl = FakeDisk.new()
 
@@ -35,6 +37,17 @@ test "phases are listed by name, and other files are ignored" {
   expect library.phase_names() == ["DB-5", "OV-101", "Séphase", "db-1"]
 }
 
+test "a backup that's named like a phase's file stops the listing, but not a search" {
+  library = library_with([("limonene", 1030, none)])
+  backup = "phase-old-db-5-d464e65579eedece.json"
+  Fs.write_file(backup, saved_text())
+  expect library.phase_names() fails DamagedFile(e) and e.file == backup
+  expect library.search("DB-5", 1030, 0).map(one => one.compound) == ["limonene"]
+
+  fake_folder().rename(backup, "phase-db-5-d464e65579eedece-20270107.json")
+  expect library.phase_names() == ["DB-5"]
+}
+
 test "a phase is found by the name that it was added with" (name: Text) {
   library = open()
   typed = each("{name}x", "x{name}", "x\u{200b}{name}")
@@ -64,6 +77,18 @@ const saved_phase = `
 test "a saved phase is read back" {
   Fs.write_file(db5_file, saved_phase)
   expect open().phase("DB-5").entries["limonene"].index() == 1029
+}
+
+test "a tolerance can be mended in the phase's file, if every entry fits it" {
+  library = library_with([("limonene", 1030, none), ("limonene", 1038, none)])
+  saved = saved_text()
+  Fs.write_file(db5_file, saved.replace(`"tolerance": 10.00`, `"tolerance": 8`))
+  expect library.add("DB-5", "limonene", 1039) fails Rejection.too_wide(9, 8)
+  library.add_phase("DB-5", 8)
+  expect message_of(() => library.add_phase("DB-5", 10)) == "DB-5 already has a tolerance of 8.00"
+
+  Fs.write_file(db5_file, saved.replace(`"tolerance": 10.00`, `"tolerance": 7.99`))
+  expect library.search("DB-5", 1030, 5) fails DamagedFile { .. }
 }
 
 test "a damaged file is reported, and isn't overwritten" {

@@ -99,3 +99,11 @@ test "a batch that fails saves none of its measurements" {
   expect library.phase("DB-5").entries.size == 0
   expect library.add_all("DB-1", []) fails UnknownPhase { name: "DB-1" }
 }
+
+test "a blank name is reported ahead of an unknown phase, unless it's a batch's compound" {
+  library = new_library()
+  expect library.add("DB-1", " ", 1030) fails BlankName {}
+  expect library.add_all("DB-1", batch_of([("limonene", 1030)]), run: " ") fails BlankName {}
+  expect library.add_all("DB-1", batch_of([(" ", 1030)])) fails UnknownPhase(e)
+    and "{e}" == "the library has no phase called DB-1"
+}

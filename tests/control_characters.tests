@@ -1,8 +1,10 @@
 // Names have control characters, as a fixed-width or garbled export may leave in them.
 
-import retention { ControlCharacter, Library, Measurement }
+import retention { ControlCharacter, Library, Measurement, NothingMatches }
 import system { FakeDisk }
-import ./helpers { batch_of, counts, has_control, library_with, message_of, open }
+import ./helpers {
+  batch_of, counts, db5_file, has_control, library_with, message_of, new_library, open,
+}
 
 with Fs, Disk, FileInfo, FileControl = FakeDisk.new()
 
@@ -65,6 +67,18 @@ test "the message has the first control character, whatever else is in the name"
   expect each(Way.all).send(library_with_limonene(), name).contains("U+001B")
 }
 
+test "a compound's control character is reported ahead of its run's, and both ahead of a blank" {
+  library = new_library()
+  run = "A\u{1}"
+  batch = batch_of([("", 1030), ("linalool\u{2}", 1099)])
+  expect library.add("DB-5", "limonene\u{2}", 1030, run) fails ControlCharacter {
+    character: '\u{2}',
+  }
+
+  expect library.add_all("DB-5", batch, run) fails ControlCharacter { character: '\u{2}' }
+  expect library.add("DB-5", " ", 1030, run) fails ControlCharacter { character: '\u{1}' }
+}
+
 // Opens a library whose phase was saved when control characters were accepted.
 fn old_library() -> Library {
   Fs.write_file(
@@ -113,4 +127,17 @@ test "a saved name with a control character can't be added to, or be a rename's 
     each("limonene", "limonene\u{0}"),
     "limonene\u{0}",
   ) fails ControlCharacter { character: '\u{0}' }
+}
+
+test "unlabelled measurements that were saved with a control character go by that exact name" {
+  Fs.write_file(db5_file, `
+    {"name": "DB-5", "tolerance": 10.00, "entries": {
+      "limonene\u0000": {"count": 2, "lowest": 1030.00, "highest": 1032.00, "total": 2062.00}}}
+    `)
+
+  library = open()
+  expect library.withdraw_unlabelled("DB-5", "limonene") fails NothingMatches {}
+  taken = library.withdraw_unlabelled("DB-5", "limonene\u{0}")
+  expect (taken.count, taken.index()) == (2, 1031)
+  expect library.phase("DB-5").entries.size == 0
 }

@@ -8,7 +8,7 @@ import retention {
   UnknownPhase,
 }
 import system { FakeDisk }
-import ./helpers { batch_of, db5_file, new_library, numbers_of, saved_text }
+import ./helpers { batch_of, db5_file, library_with, new_library, numbers_of, saved_text }
 
 with Fs, Disk, FileInfo, FileControl = FakeDisk.new()
 
@@ -207,6 +207,21 @@ test "a withdrawal works at the size cap, however tightly the file was written" 
     :one | :run => (2, 1000.5, 1000.55, 1000.52)
     :unlabelled => (2, 999, 1000.55, 999.78)
   }
+}
+
+test "a file that's kept tight by a withdrawal is laid out as usual by the next add" {
+  library =
+    library_with([("limonene", 1030.5, "A"), ("limonene", 1032, "B"), ("linalool", 1099, none)])
+  usual = saved_text()
+  Fs.write_file(db5_file, usual.words().list().join(""))
+
+  _ = library.withdraw_run("DB-5", "B")
+  tight = saved_text()
+  expect not tight.bytes.any(byte => byte.is_space())
+  expect tight.contains(`"tolerance":10,`) and tight.contains(`"A":1030.5}`)
+
+  _ = library.add("DB-5", "limonene", 1032, run: "B")
+  expect saved_text() == usual
 }
 
 test "a run can be sent again at the size cap" {
