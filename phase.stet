@@ -2,7 +2,8 @@
 
 import json { Json }
 import ./entry {
-  Entry, Rejection, combine, is_combined, is_merged, is_reason, merge, must_reject, refuse_too_wide,
+  Entry, Measurement, Rejection, combine, is_combined, is_merged, is_reason, merge, must_reject,
+  refuse_too_wide,
 }
 import ./names { BlankName }
 import ./sources { RunDiffers, Sources, adds_up, is_within, join_runs, only_in, order_is_ignored }
@@ -38,8 +39,6 @@ pub data Candidate {
   highest: Index,
   count: Int,
 }
-
-pub data Measurement { compound: Text, index: Index }
 
 // A run, and how many measurements it has on the phase.
 pub data RunCount { name: Text, count: Int }
@@ -251,10 +250,10 @@ pub fn Phase.runs(self) -> List<RunCount> {
 
 // Returns a run's measurements, in order of compound. Its name is cleaned as when adding.
 pub fn Phase.measurements_in(self, run: Str) -> List<Measurement> fails BlankName {
-  claim fails == names.is_blank_compound(run)
-  claim if succeeds { is_whole_run(self, names.as_compound(run), result) }
+  claim fails == names.cleans_to_nothing(run)
+  claim if succeeds { is_whole_run(self, names.as_cleaned(run), result) }
 
-  @listing(names.tidy_compound(run))
+  @listing(names.clean(run))
 }
 
 fn Phase.listing(self, run: Str) -> List<Measurement> {

@@ -61,7 +61,7 @@ test "a phase is found by the name that it was added with" (name: Text) {
     expect library.phase_names() == []
 
     // An earlier version would have saved it.
-    save(fake_folder(), Phase.new(names.tidy(typed), 10))
+    save(fake_folder(), Phase.new(names.trim(typed), 10))
   }
 
   library.add_phase(typed, 10)

@@ -47,7 +47,7 @@ pub type Entry = entry.Entry
 pub type Rejection = entry.Rejection
 pub type Phase = phase.Phase
 pub type Candidate = phase.Candidate
-pub type Measurement = phase.Measurement
+pub type Measurement = entry.Measurement
 pub type RunCount = phase.RunCount
 pub type Labelled = phase.Labelled
 pub type Breakdown = phase.Breakdown
@@ -130,13 +130,13 @@ pub fn Library.add_phase(self, name: Str, tolerance: Width)
     fails ToleranceDiffers | io.Error | BlankName | InvisibleCharacter | ControlCharacter | DamagedFile
     uses files, tasks {
   claim never uses files except [lock.hold, phase_files.load, phase_files.save, phase_files.sync]
-  claim before phase_files.load(_, asked) { asked == names.as_stored(name) and lock.is_held() }
+  claim before phase_files.load(_, asked) { asked == names.as_trimmed(name) and lock.is_held() }
 
   // A phase's entries are never wiped out by adding it again.
   claim before phase_files.save(_, added) {
     lock.is_held()
       and last phase_files.load returned none
-      and added.name == names.as_stored(name)
+      and added.name == names.as_trimmed(name)
       and added.tolerance == tolerance
       and added.entries.size == 0
   }
@@ -161,7 +161,7 @@ pub fn Library.add_phase(self, name: Str, tolerance: Width)
   claim (fails BlankName) == names.is_blank(name)
   claim if fails and not names.is_blank(name) { lock.hold failed _ }
 
-  tidy_name = names.tidy(name)
+  trimmed = names.trim(name)
   lock.hold(@folder, @max_wait, () => {
     claim if fails {
       phase_files.load failed _
@@ -172,16 +172,15 @@ pub fn Library.add_phase(self, name: Str, tolerance: Width)
           and (names.has_invisible(name) or names.has_control(name)))
     }
 
-    if phase_files.load(@folder.readable, tidy_name) is some(existing) {
+    if phase_files.load(@folder.readable, trimmed) is some(existing) {
       if existing.tolerance != tolerance {
         fail ToleranceDiffers { name: existing.name, tolerance: existing.tolerance }
       }
 
-      phase_files.sync(@folder, tidy_name)
+      phase_files.sync(@folder, trimmed)
     } else {
-      names.refuse_control(name)
-      names.refuse_invisible(name)
-      phase_files.save(@folder, Phase.new(tidy_name, tolerance))
+      names.check_new_phase(name)
+      phase_files.save(@folder, Phase.new(trimmed, tolerance))
     }
   })
 }
@@ -217,10 +216,10 @@ pub fn Library.phase(self, name: Str) -> Phase fails UnknownPhase | io.Error | D
 pub fn Library.add(self, phase_name: Str, compound: Str, measured: Index, run: Str? = none) -> Entry
     fails Rejection | UnknownPhase | BlankName | ControlCharacter | DamagedFile | io.Error
     uses files, tasks {
-  spec key = names.as_compound(compound)
+  spec key = names.as_cleaned(compound)
   spec label = names.as_run(run)
-  spec is_blank = names.is_blank_compound(compound) or names.is_blank_run(run)
-  spec has_control = names.has_control(compound) or names.has_control(run else "")
+  spec is_blank = names.cleans_to_nothing(compound) or names.is_blank_run(run)
+  spec has_control = names.has_control(compound) or names.run_has_control(run)
 
   // No name with a control character gets in.
   claim (fails ControlCharacter(_)) == has_control
@@ -262,10 +261,7 @@ pub fn Library.add(self, phase_name: Str, compound: Str, measured: Index, run: S
       and phase.has_merged(was, key, measured, label, now)
   }
 
-  names.refuse_control(compound)
-  names.refuse_control(run else "")
-  tidy_name = names.tidy_compound(compound)
-  tidy_run = names.tidy_run(run)
+  (clean_name, clean_run) = names.clean_measurement(compound, run)
   lock.hold(@folder, @max_wait, () => {
     claim succeeds
       or fails Rejection(_)
@@ -274,8 +270,8 @@ pub fn Library.add(self, phase_name: Str, compound: Str, measured: Index, run: S
       or phase_files.sync failed _
 
     var current = @phase(phase_name)
-    is_repeat = current.recorded(tidy_name, tidy_run) is not none
-    merged = current.add(tidy_name, measured, tidy_run)
+    is_repeat = current.recorded(clean_name, clean_run) is not none
+    merged = current.add(clean_name, measured, clean_run)
 
     // The call that recorded a repeat may have failed before it was safely on the disk.
     if is_repeat {
@@ -298,7 +294,7 @@ pub fn Library.add_all(
 ) -> List<Outcome> fails UnknownPhase | BlankName | ControlCharacter | DamagedFile | io.Error
     uses files, tasks {
   spec label = names.as_run(run)
-  spec has_control = has_control_in(measurements) or names.has_control(run else "")
+  spec has_control = names.batch_has_control(measurements, run)
   claim never uses files except [lock.hold, phase_files.load, phase_files.save, phase_files.sync]
   claim before Library.phase(_, name) { name == phase_name and lock.is_held() }
   claim if succeeds {
@@ -345,9 +341,7 @@ pub fn Library.add_all(
 
   claim if fails and not names.is_blank_run(run) and not has_control { lock.hold failed _ }
 
-  for measurement in measurements { names.refuse_control(measurement.compound) }
-  names.refuse_control(run else "")
-  tidy_run = names.tidy_run(run)
+  clean_run = names.check_batch(measurements, run)
   lock.hold(@folder, @max_wait, () => {
     claim if fails {
       has_blank_name(measurements)
@@ -357,7 +351,7 @@ pub fn Library.add_all(
     }
 
     var current = @phase(phase_name)
-    outcomes = offer_all(edit current, measurements, tidy_run)
+    outcomes = offer_all(edit current, measurements, clean_run)
     if outcomes.any(outcome => outcome is :merged(_)) {
       phase_files.save(@folder, current)
     } else if outcomes.any(outcome => outcome is :already_recorded(_)) {
@@ -389,8 +383,8 @@ fn offer_all(edit current: Phase, batch: [Measurement], run: Str?) -> List<Outco
 }
 
 fn offer(edit current: Phase, measurement: Measurement, run: Str?) -> Outcome fails BlankName {
-  spec key = names.as_compound(measurement.compound)
-  claim fails == names.is_blank_compound(measurement.compound)
+  spec key = names.as_cleaned(measurement.compound)
+  claim fails == names.cleans_to_nothing(measurement.compound)
   claim if succeeds {
     is_outcome(
       (old current).entries.get(key),
@@ -407,9 +401,9 @@ fn offer(edit current: Phase, measurement: Measurement, run: Str?) -> Outcome fa
       and phase.has_merged(old current, key, measurement.index, run, current)
   }
 
-  tidy_name = names.tidy_compound(measurement.compound)
-  is_repeat = current.recorded(tidy_name, run) is not none
-  after = current.add(tidy_name, measurement.index, run) catch reason { return :rejected(reason) }
+  clean_name = names.clean(measurement.compound)
+  is_repeat = current.recorded(clean_name, run) is not none
+  after = current.add(clean_name, measurement.index, run) catch reason { return :rejected(reason) }
   if is_repeat { :already_recorded(after) } else { :merged(after) }
 }
 
@@ -417,9 +411,9 @@ fn offer(edit current: Phase, measurement: Measurement, run: Str?) -> Outcome fa
 // names are cleaned as when adding.
 pub fn Library.withdraw(self, phase_name: Str, compound: Str, run: Str) -> Measurement
     fails NothingMatches | UnknownPhase | BlankName | DamagedFile | io.Error uses files, tasks {
-  spec key = names.as_compound(compound)
-  spec label = names.as_compound(run)
-  spec is_blank = names.is_blank_compound(compound) or names.is_blank_compound(run)
+  spec key = names.as_cleaned(compound)
+  spec label = names.as_cleaned(run)
+  spec is_blank = names.cleans_to_nothing(compound) or names.cleans_to_nothing(run)
   claim (fails BlankName) == is_blank
   claim if fails and not is_blank { Library.take_out failed _ }
   claim if fails NothingMatches(_) {
@@ -437,18 +431,18 @@ pub fn Library.withdraw(self, phase_name: Str, compound: Str, run: Str) -> Measu
     last Library.phase returned was and phase.has_withdrawn(was, key, label, now)
   }
 
-  tidy_name = names.tidy_compound(compound)
-  tidy_run = names.tidy_compound(run)
-  @take_out(phase_name, current => current.withdraw(tidy_name, tidy_run))
+  clean_name = names.clean(compound)
+  clean_run = names.clean(run)
+  @take_out(phase_name, current => current.withdraw(clean_name, clean_run))
 }
 
 // Takes out all of a run's measurements on that phase, and returns them in order of compound once
 // that's safely on the disk. The run's name is cleaned as when adding.
 pub fn Library.withdraw_run(self, phase_name: Str, run: Str) -> List<Measurement>
     fails NothingMatches | UnknownPhase | BlankName | DamagedFile | io.Error uses files, tasks {
-  spec label = names.as_compound(run)
-  claim (fails BlankName) == names.is_blank_compound(run)
-  claim if fails and not names.is_blank_compound(run) { Library.take_out failed _ }
+  spec label = names.as_cleaned(run)
+  claim (fails BlankName) == names.cleans_to_nothing(run)
+  claim if fails and not names.cleans_to_nothing(run) { Library.take_out failed _ }
   claim if fails NothingMatches(_) {
     last Library.phase returned was and phase.is_whole_run(was, label, [])
   }
@@ -462,8 +456,8 @@ pub fn Library.withdraw_run(self, phase_name: Str, run: Str) -> List<Measurement
     last Library.phase returned was and phase.has_withdrawn_run(was, label, now)
   }
 
-  tidy_run = names.tidy_compound(run)
-  @take_out(phase_name, current => current.withdraw_run(tidy_run))
+  clean_run = names.clean(run)
+  @take_out(phase_name, current => current.withdraw_run(clean_run))
 }
 
 // Takes out all of a compound's measurements that have no run, and returns the entry that they'd
@@ -533,8 +527,8 @@ fn Library.take_out<T: Owned>(self, phase_name: Str, withdraw: pure fn(edit Phas
 pub fn Library.rename(self, phase_name: Str, old_name: Str, new_name: Str) -> Entry
     fails NothingMatches | RunDiffers | Rejection | UnknownPhase | BlankName | ControlCharacter | DamagedFile | io.Error
     uses files, tasks {
-  spec key = names.as_compound(new_name)
-  spec is_blank = names.is_blank_compound(new_name)
+  spec key = names.as_cleaned(new_name)
+  spec is_blank = names.cleans_to_nothing(new_name)
   spec has_control = names.has_control(new_name)
   claim never uses files except [lock.hold, phase_files.load, phase_files.save, phase_files.sync]
   claim before Library.phase(_, name) { name == phase_name and lock.is_held() }
@@ -581,8 +575,7 @@ pub fn Library.rename(self, phase_name: Str, old_name: Str, new_name: Str) -> En
   claim (fails BlankName) == (is_blank and not has_control)
   claim if fails and not is_blank and not has_control { lock.hold failed _ }
 
-  names.refuse_control(new_name)
-  tidy_name = names.tidy_compound(new_name)
+  clean_name = names.clean_to_save(new_name)
   lock.hold(@folder, @max_wait, () => {
     claim succeeds
       or fails NothingMatches
@@ -593,8 +586,8 @@ pub fn Library.rename(self, phase_name: Str, old_name: Str, new_name: Str) -> En
       or phase_files.sync failed _
 
     var current = @phase(phase_name)
-    renamed = current.rename(old_name, tidy_name)
-    if renamed is not none and tidy_name != old_name {
+    renamed = current.rename(old_name, clean_name)
+    if renamed is not none and clean_name != old_name {
       phase_files.save(@folder, current)
     } else {
       // An earlier try may have renamed it, and then failed before that was safely on the disk.
@@ -631,11 +624,7 @@ pub fn Library.load_ladder(self, file: Str, allow_gaps: Bool = false) -> Ladder
 }
 
 spec fn has_blank_name(batch: [Measurement]) -> Bool {
-  any measurement in batch { names.is_blank_compound(measurement.compound) }
-}
-
-spec fn has_control_in(batch: [Measurement]) -> Bool {
-  any measurement in batch { names.has_control(measurement.compound) }
+  any measurement in batch { names.cleans_to_nothing(measurement.compound) }
 }
 
 // Whether `outcome` is what has to become of a measurement that meets the entry `before`, when its
@@ -660,7 +649,7 @@ spec fn is_outcome(
 // Whether each measurement has the right outcome for the entry and run that those before it left.
 spec fn are_outcomes(was: Phase, batch: [Measurement], run: Str?, outcomes: [Outcome]) -> Bool {
   outcomes.size == batch.size and every at in 0..batch.size {
-    compound = names.as_compound(batch[at].compound)
+    compound = names.as_cleaned(batch[at].compound)
     before = entry_after(was, batch[..at], outcomes[..at], compound)
     recorded = recorded_after(was, batch[..at], run, outcomes[..at], compound)
     is_outcome(before, recorded, batch[at].index, was.tolerance, outcomes[at])
@@ -703,7 +692,7 @@ spec fn entry_after(
 ) -> Entry? {
   if batch.size == 0 or outcomes.size != batch.size { return was.entries.get(compound) }
   end = batch.size - 1
-  if outcomes[end] is :merged(merged) and names.as_compound(batch[end].compound) == compound {
+  if outcomes[end] is :merged(merged) and names.as_cleaned(batch[end].compound) == compound {
     return merged
   }
 
@@ -721,7 +710,7 @@ spec fn recorded_after(
   if run is none { return none }
   if batch.size == 0 or outcomes.size != batch.size { return was.recorded(compound, run) }
   end = batch.size - 1
-  if outcomes[end] is :merged(_) and names.as_compound(batch[end].compound) == compound {
+  if outcomes[end] is :merged(_) and names.as_cleaned(batch[end].compound) == compound {
     return batch[end].index
   }
 
