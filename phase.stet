@@ -29,6 +29,10 @@ pub Phase is Json {
   omits_defaults = true
 }
 
+// What became of one measurement in a batch. It's `already_recorded` if its run has the compound at
+// the same index, and then the entry is unchanged.
+pub type Outcome = merged(Entry) | rejected(Rejection) | already_recorded(Entry)
+
 // An entry that a search found. `distance` is how far its index is from the measured one.
 pub data Candidate {
   compound: Text,
@@ -65,35 +69,59 @@ internal fn Phase.unlabelled(self, compound: Str) -> Entry? {
   if @sources.get(compound) is some(parts) { parts.unlabelled } else { @entries.get(compound) }
 }
 
-// Merges a measurement into the compound's entry, unless its run already has it, and returns that.
-internal fn Phase.add(edit self, compound: Str, measured: Index, run: Str? = none) -> Entry
-    fails Rejection {
-  spec is_repeat = (old self).recorded(compound, run) is not none
-  claim fails == must_refuse(old self, compound, measured, run)
-  claim if fails Rejection(reason) { is_refusal(old self, compound, measured, run, reason) }
-  claim if fails or is_repeat { identical(self, old self) }
-  claim if succeeds {
-    @entries.get(compound) == result
-      and (is_repeat or has_merged(old self, compound, measured, run, self))
+// Merges a measurement into the compound's entry, unless its run already has the compound or the
+// entry can't take it.
+internal fn Phase.add(edit self, compound: Str, measured: Index, run: Str? = none) -> Outcome {
+  spec was = old self
+  claim is_outcome(
+    was.entries.get(compound),
+    was.recorded(compound, run),
+    measured,
+    was.tolerance,
+    result,
+  )
+  claim if result is :merged(after) {
+    @entries.get(compound) == after and has_merged(was, compound, measured, run, self)
+  } else {
+    identical(self, was)
   }
 
   if @recorded(compound, run) is some(recorded) {
-    if recorded != measured { fail :index_differs(recorded) }
-    return @entries[compound]
+    if recorded != measured { return :rejected(:index_differs(recorded)) }
+    return :already_recorded(@entries[compound])
   }
 
   before = @entries.get(compound)
-  merged = merge(before, measured, @tolerance)
+  merged = merge(before, measured, @tolerance) catch reason { return :rejected(reason) }
   if run is some(name) {
     edit parts = @sources.get_or_insert(compound, Sources { unlabelled: before, runs: Map() })
     parts.runs[name] = measured
   } else if edit @sources.get(compound) is some(parts) {
     // This can't fail, since the whole entry had room for it.
-    parts.unlabelled = merge(parts.unlabelled, measured, @tolerance)
+    parts.unlabelled = merge(parts.unlabelled, measured, @tolerance) catch _ { never }
   }
 
   @entries[compound] = merged
-  merged
+  :merged(merged)
+}
+
+// Whether `outcome` is what has to become of a measurement that meets the entry `before`, when its
+// run has `recorded` for the compound.
+pub spec fn is_outcome(
+  before: Entry?,
+  recorded: Index?,
+  measured: Index,
+  tolerance: Width,
+  outcome: Outcome,
+) -> Bool {
+  match outcome {
+    :merged(after) => recorded is none
+      and not must_reject(before, measured, tolerance)
+      and is_merged(before, measured, after)
+    :already_recorded(after) => recorded == measured and before == after
+    :rejected(:index_differs(index)) => recorded == index and index != measured
+    :rejected(reason) => recorded is none and is_reason(before, measured, tolerance, reason)
+  }
 }
 
 // Takes out a compound's measurement in a run, and returns it, or none if there isn't one.

@@ -2,7 +2,7 @@ import ./units { IndexUnits }
 
 fn phase_with(measurements: [(Str, Index)]) -> Phase {
   var phase = Phase.new("DB-5", 10)
-  for (compound, measured) in measurements { _ = phase.add(compound, measured) }
+  for (compound, measured) in measurements { expect phase.add(compound, measured) is :merged(_) }
   phase
 }
 
@@ -17,32 +17,32 @@ test "repeat measurements become one entry, with a count and a range" {
 
 test "the spread may equal the tolerance" {
   var phase = phase_with([("limonene", 1027), ("limonene", 1031)])
-  expect phase.add("limonene", each(1021, 1037)).spread() == 10
+  expect phase.add("limonene", each(1021, 1037)) is :merged(entry) and entry.spread() == 10
 }
 
 test "a measurement that would make the spread too wide changes nothing" {
   before = phase_with([("limonene", 1027), ("limonene", 1031)])
   var phase = copy before
-  expect phase.add("limonene", each(1020.99, 1037.01)) fails :too_wide(10.01, 10)
+  expect phase.add("limonene", each(1020.99, 1037.01)) == :rejected(:too_wide(10.01, 10))
   expect phase == before
 }
 
 test "an entry can't drift away in small steps" {
   var phase = phase_with([("limonene", 1000), ("limonene", 1009), ("limonene", 1010)])
-  expect phase.add("limonene", 1011) fails :too_wide(11, 10)
+  expect phase.add("limonene", 1011) == :rejected(:too_wide(11, 10))
 }
 
 test "a tolerance of zero accepts only the same index again" {
   var phase = Phase.new("DB-5", 0)
   _ = phase.add("decane", 1000)
-  expect phase.add("decane", 1000).count == 2
-  expect phase.add("decane", 1000.01) fails :too_wide(0.01, 0)
+  expect phase.add("decane", 1000) is :merged(entry) and entry.count == 2
+  expect phase.add("decane", 1000.01) == :rejected(:too_wide(0.01, 0))
 }
 
 test "a total that wouldn't fit is rejected" {
   largest = Index(IndexUnits.units(Int.max_value()))
   var phase = phase_with([("tar", largest)])
-  expect phase.add("tar", largest) fails :overflow
+  expect phase.add("tar", largest) == :rejected(:overflow)
   expect phase.entries["tar"].index() == largest
 }
 

@@ -38,8 +38,7 @@ pub fn measure_repeatedly(edit phase: Phase, compound: Str, offered: [Index]) ->
     // A rejection changes neither the entry nor the list, and an acceptance adds to both.
     invariant stands_for(phase, compound, accepted)
 
-    _ = phase.add(compound, measured) catch _ { continue }
-    accepted.push(measured)
+    if phase.add(compound, measured) is :merged(_) { accepted.push(measured) }
   }
 
   accepted
@@ -54,7 +53,7 @@ pub fn send_repeatedly(edit phase: Phase, compound: Str, run: Str, offered: [Ind
     invariant count_of(phase, compound) == before
       or (count_of(phase, compound) == before + 1 and phase.recorded(compound, run) is not none)
 
-    _ = phase.add(compound, measured, run) catch _ { continue }
+    _ = phase.add(compound, measured, run)
   }
 }
 
@@ -63,7 +62,7 @@ pub fn add_and_withdraw(edit phase: Phase, compound: Str, run: Str, mistake: Ind
   require phase.recorded(compound, run) is none
   claim phase.entries.get(compound) == (old phase).entries.get(compound)
 
-  _ = phase.add(compound, mistake, run) catch _ { return }
+  if phase.add(compound, mistake, run) is :rejected(_) { return }
   _ = phase.withdraw(compound, run)
   proof same_measurements_same_entry(old phase, phase, compound)
 }

@@ -8,6 +8,7 @@ must only panic explicitly
 import csv
 import grants
 import io
+import ./batches
 import ./entry
 import ./ladder
 import ./ladder_csv
@@ -46,6 +47,7 @@ pub type OutsideLadder = ladder.OutsideLadder
 pub type Entry = entry.Entry
 pub type Rejection = entry.Rejection
 pub type Phase = phase.Phase
+pub type Outcome = phase.Outcome
 pub type Candidate = phase.Candidate
 pub type Measurement = entry.Measurement
 pub type RunCount = phase.RunCount
@@ -57,10 +59,6 @@ pub type BlankName = names.BlankName
 pub type InvisibleCharacter = names.InvisibleCharacter
 pub type ControlCharacter = names.ControlCharacter
 pub type DamagedFile = phase_files.DamagedFile
-
-// What became of one measurement in a batch. It's `already_recorded` if its run has the compound at
-// the same index, and then the entry is unchanged.
-pub type Outcome = merged(Entry) | rejected(Rejection) | already_recorded(Entry)
 
 // The library has no phase with this name.
 pub data UnknownPhase { name: Text }
@@ -270,17 +268,18 @@ pub fn Library.add(self, phase_name: Str, compound: Str, measured: Index, run: S
       or phase_files.sync failed _
 
     var current = @phase(phase_name)
-    is_repeat = current.recorded(clean_name, clean_run) is not none
-    merged = current.add(clean_name, measured, clean_run)
-
-    // The call that recorded a repeat may have failed before it was safely on the disk.
-    if is_repeat {
-      phase_files.sync(@folder, current.name)
-    } else {
-      phase_files.save(@folder, current)
+    match current.add(clean_name, measured, clean_run) {
+      :rejected(reason) => fail reason
+      :merged(merged) => {
+        phase_files.save(@folder, current)
+        merged
+      }
+      :already_recorded(unchanged) => {
+        // The call that recorded it may have failed before it was safely on the disk.
+        phase_files.sync(@folder, current.name)
+        unchanged
+      }
     }
-
-    merged
   })
 }
 
@@ -298,7 +297,7 @@ pub fn Library.add_all(
   claim never uses files except [lock.hold, phase_files.load, phase_files.save, phase_files.sync]
   claim before Library.phase(_, name) { name == phase_name and lock.is_held() }
   claim if succeeds {
-    last Library.phase returned was and are_outcomes(was, measurements, label, result)
+    last Library.phase returned was and batches.are_outcomes(was, measurements, label, result)
   }
 
   // No name with a control character gets in, and nor does the rest of its batch.
@@ -311,7 +310,7 @@ pub fn Library.add_all(
     if result.any(outcome => outcome is :merged(_)) {
       last Library.phase returned was
         and last phase_files.save(_, now) returned _
-        and has_merged_all(was, measurements, label, result, now)
+        and batches.has_merged_all(was, measurements, label, result, now)
     } else {
       phase_files.save never called
     }
@@ -326,16 +325,16 @@ pub fn Library.add_all(
   claim before phase_files.save(_, now) {
     lock.is_held()
       and last Library.phase returned was
-      and last offer_all(_, _, _) returned outcomes
-      and are_outcomes(was, measurements, label, outcomes)
-      and has_merged_all(was, measurements, label, outcomes, now)
+      and last batches.add_all(_, _, _) returned outcomes
+      and batches.are_outcomes(was, measurements, label, outcomes)
+      and batches.has_merged_all(was, measurements, label, outcomes, now)
   }
 
   // Once it has been saved, it's never reported as a failure.
   claim if phase_files.save returned _ { succeeds }
 
   // Any other failure is for a blank name, or is passed on from the lock, the read or the save.
-  claim if has_blank_name(measurements) or names.is_blank_run(run) {
+  claim if batches.has_blank_name(measurements) or names.is_blank_run(run) {
     fails and phase_files.save never called
   }
 
@@ -344,14 +343,14 @@ pub fn Library.add_all(
   clean_run = names.check_batch(measurements, run)
   lock.hold(@folder, @max_wait, () => {
     claim if fails {
-      has_blank_name(measurements)
+      batches.has_blank_name(measurements)
         or Library.phase failed _
         or phase_files.save failed _
         or phase_files.sync failed _
     }
 
     var current = @phase(phase_name)
-    outcomes = offer_all(edit current, measurements, clean_run)
+    outcomes = batches.add_all(edit current, measurements, clean_run)
     if outcomes.any(outcome => outcome is :merged(_)) {
       phase_files.save(@folder, current)
     } else if outcomes.any(outcome => outcome is :already_recorded(_)) {
@@ -360,51 +359,6 @@ pub fn Library.add_all(
 
     outcomes
   })
-}
-
-fn offer_all(edit current: Phase, batch: [Measurement], run: Str?) -> List<Outcome>
-    fails BlankName {
-  claim fails == has_blank_name(batch)
-  claim if succeeds {
-    are_outcomes(old current, batch, run, result)
-      and has_merged_all(old current, batch, run, result, current)
-  }
-
-  var outcomes = List<Outcome>()
-  for at, measurement in batch {
-    // The outcomes and the phase are right for the part of the batch that's done.
-    invariant are_outcomes(old current, batch[..at], run, outcomes)
-    invariant has_merged_all(old current, batch[..at], run, outcomes, current)
-
-    outcomes.push(offer(edit current, measurement, run))
-  }
-
-  outcomes
-}
-
-fn offer(edit current: Phase, measurement: Measurement, run: Str?) -> Outcome fails BlankName {
-  spec key = names.as_cleaned(measurement.compound)
-  claim fails == names.cleans_to_nothing(measurement.compound)
-  claim if succeeds {
-    is_outcome(
-      (old current).entries.get(key),
-      (old current).recorded(key, run),
-      measurement.index,
-      current.tolerance,
-      result,
-    )
-  }
-
-  claim if fails or result is not :merged(_) { identical(current, old current) }
-  claim if succeeds and result is :merged(merged) {
-    current.entries.get(key) == merged
-      and phase.has_merged(old current, key, measurement.index, run, current)
-  }
-
-  clean_name = names.clean(measurement.compound)
-  is_repeat = current.recorded(clean_name, run) is not none
-  after = current.add(clean_name, measurement.index, run) catch reason { return :rejected(reason) }
-  if is_repeat { :already_recorded(after) } else { :merged(after) }
 }
 
 // Takes a compound's measurement out of a run, and returns it once that's safely on the disk. Both
@@ -621,98 +575,4 @@ pub fn Library.load_ladder(self, file: Str, allow_gaps: Bool = false) -> Ladder
 
   // Only numbers are used, so it's no matter if an export's other columns aren't in UTF-8.
   parse_ladder(@folder.readable.read(file).utf8_lossy(), allow_gaps)
-}
-
-spec fn has_blank_name(batch: [Measurement]) -> Bool {
-  any measurement in batch { names.cleans_to_nothing(measurement.compound) }
-}
-
-// Whether `outcome` is what has to become of a measurement that meets the entry `before`, when its
-// run has `recorded` for the compound.
-spec fn is_outcome(
-  before: Entry?,
-  recorded: Index?,
-  measured: Index,
-  tolerance: Width,
-  outcome: Outcome,
-) -> Bool {
-  match outcome {
-    :merged(after) => recorded is none
-      and not entry.must_reject(before, measured, tolerance)
-      and entry.is_merged(before, measured, after)
-    :already_recorded(after) => recorded == measured and before == after
-    :rejected(:index_differs(index)) => recorded == index and index != measured
-    :rejected(reason) => recorded is none and entry.is_reason(before, measured, tolerance, reason)
-  }
-}
-
-// Whether each measurement has the right outcome for the entry and run that those before it left.
-spec fn are_outcomes(was: Phase, batch: [Measurement], run: Str?, outcomes: [Outcome]) -> Bool {
-  outcomes.size == batch.size and every at in 0..batch.size {
-    compound = names.as_cleaned(batch[at].compound)
-    before = entry_after(was, batch[..at], outcomes[..at], compound)
-    recorded = recorded_after(was, batch[..at], run, outcomes[..at], compound)
-    is_outcome(before, recorded, batch[at].index, was.tolerance, outcomes[at])
-  }
-}
-
-// Whether `now` is `was` with the measurements that the batch merged, and with nothing else
-// changed.
-spec fn has_merged_all(
-  was: Phase,
-  batch: [Measurement],
-  run: Str?,
-  outcomes: [Outcome],
-  now: Phase,
-) -> Bool {
-  now.name == was.name
-    and now.tolerance == was.tolerance
-    and (every compound: Text {
-      now.entries.get(compound) == entry_after(was, batch, outcomes, compound)
-    })
-    and (every compound: Text {
-      now.recorded(compound, run) == recorded_after(was, batch, run, outcomes, compound)
-    })
-    and (every compound: Text {
-      run is none or now.unlabelled(compound) == was.unlabelled(compound)
-    })
-    and every compound: Text {
-      every other: Text {
-        run == other or now.recorded(compound, other) == was.recorded(compound, other)
-      }
-    }
-}
-
-// The entry in the compound's last `:merged` outcome, or else the one that it had in `was`.
-spec fn entry_after(
-  was: Phase,
-  batch: [Measurement],
-  outcomes: [Outcome],
-  compound: Str,
-) -> Entry? {
-  if batch.size == 0 or outcomes.size != batch.size { return was.entries.get(compound) }
-  end = batch.size - 1
-  if outcomes[end] is :merged(merged) and names.as_cleaned(batch[end].compound) == compound {
-    return merged
-  }
-
-  entry_after(was, batch[..end], outcomes[..end], compound)
-}
-
-// The index of the compound's `:merged` measurement, or else the one that the run had in `was`.
-spec fn recorded_after(
-  was: Phase,
-  batch: [Measurement],
-  run: Str?,
-  outcomes: [Outcome],
-  compound: Str,
-) -> Index? {
-  if run is none { return none }
-  if batch.size == 0 or outcomes.size != batch.size { return was.recorded(compound, run) }
-  end = batch.size - 1
-  if outcomes[end] is :merged(_) and names.as_cleaned(batch[end].compound) == compound {
-    return batch[end].index
-  }
-
-  recorded_after(was, batch[..end], run, outcomes[..end], compound)
 }
