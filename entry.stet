@@ -18,25 +18,9 @@ pub type Entry {
 
 pub Entry is Json
 
-// Why a measurement, or a renamed entry, wasn't merged.
-// - `too_wide`: the entry would have had this spread, which is over the phase's tolerance.
-// - `overflow`: the entry's count or total wouldn't fit in 64 bits.
-// - `index_differs`: its run already has the compound, at this other index.
-pub type Rejection =
-  | too_wide(spread: Width, tolerance: Width)
-  | overflow
-  | index_differs(recorded: Index)
-
-pub Rejection is Shown {
-  fn text(self) -> Text {
-    match self {
-      :too_wide(spread, tolerance) =>
-        "the spread would be {spread}, and the phase's tolerance is {tolerance}"
-      :overflow => "the entry's count or total would be too large to store"
-      :index_differs(recorded) => "the run already has this compound at {recorded}"
-    }
-  }
-}
+// Why measurements can't be one entry: it would have this spread, which is over the tolerance, or
+// its count or total wouldn't fit in 64 bits. A caller is given it as a Rejection.
+pub type Misfit = too_wide(spread: Width, tolerance: Width) | overflow
 
 // The mean of the accepted measurements, to the nearest hundredth.
 pub fn Entry.index(self) -> Index {
@@ -54,43 +38,39 @@ pub fn Entry.spread(self) -> Width {
 }
 
 // Returns the entry with one more measurement. `before` is none for a compound's first.
-pub fn merge(before: Entry?, measured: Index, tolerance: Width) -> Entry fails Rejection {
+pub fn merge(before: Entry?, measured: Index, tolerance: Width) -> Entry fails Misfit {
   claim fails == must_reject(before, measured, tolerance)
-  claim if fails Rejection(reason) { is_reason(before, measured, tolerance, reason) }
+  claim if fails Misfit(reason) { is_reason(before, measured, tolerance, reason) }
   claim if succeeds {
     is_merged(before, measured, result) and result.spread() <= tolerance
   }
 
-  entry = before
-    else return Entry { count: 1, lowest: measured, highest: measured, total: measured }
-
-  lowest = min(entry.lowest, measured)
-  highest = max(entry.highest, measured)
-  if highest - lowest > tolerance { fail :too_wide(highest - lowest, tolerance) }
-
-  count = entry.count.checked_add(1) else fail :overflow
-  total = entry.total.checked_add(measured) else fail :overflow
-  Entry { count, lowest, highest, total }
+  alone = Entry { count: 1, lowest: measured, highest: measured, total: measured }
+  if before is some(entry) { join(entry, alone, tolerance) } else { alone }
 }
 
 // Returns the entry that has the measurements of both, or none if neither has any.
-pub fn combine(a: Entry?, b: Entry?, tolerance: Width) -> Entry? fails Rejection {
+pub fn combine(a: Entry?, b: Entry?, tolerance: Width) -> Entry? fails Misfit {
   claim if succeeds { is_combined(a, b, result) }
 
   ours = a else return b
   theirs = b else return a
-  refuse_too_wide(ours, theirs, tolerance)
-  Entry {
-    count: ours.count.checked_add(theirs.count) else fail :overflow,
-    lowest: min(ours.lowest, theirs.lowest),
-    highest: max(ours.highest, theirs.highest),
-    total: ours.total.checked_add(theirs.total) else fail :overflow,
-  }
+  join(ours, theirs, tolerance)
 }
 
-pub fn refuse_too_wide(a: Entry, b: Entry, tolerance: Width) fails Rejection {
-  spread = max(a.highest, b.highest) - min(a.lowest, b.lowest)
-  if spread > tolerance { fail :too_wide(spread, tolerance) }
+fn join(a: Entry, b: Entry, tolerance: Width) -> Entry fails Misfit {
+  (lowest, highest) = joint_range(a, b, tolerance)
+  count = a.count.checked_add(b.count) else fail :overflow
+  total = a.total.checked_add(b.total) else fail :overflow
+  Entry { count, lowest, highest, total }
+}
+
+// Returns the lowest and the highest of two entries together, if that's within the tolerance.
+pub fn joint_range(a: Entry, b: Entry, tolerance: Width) -> (Index, Index) fails Misfit {
+  lowest = min(a.lowest, b.lowest)
+  highest = max(a.highest, b.highest)
+  if highest - lowest > tolerance { fail :too_wide(highest - lowest, tolerance) }
+  (lowest, highest)
 }
 
 // Whether the measurement is too far from one that was accepted, or the entry has no room for it.
@@ -104,18 +84,12 @@ pub spec fn must_reject(before: Entry?, measured: Index, tolerance: Width) -> Bo
 }
 
 // Whether the measurement has to be rejected, and `reason` says why, with the true numbers.
-pub spec fn is_reason(
-  before: Entry?,
-  measured: Index,
-  tolerance: Width,
-  reason: Rejection,
-) -> Bool {
+pub spec fn is_reason(before: Entry?, measured: Index, tolerance: Width, reason: Misfit) -> Bool {
   entry = before else return false
   would_span = max(entry.highest, measured).units - min(entry.lowest, measured).units
   must_reject(before, measured, tolerance) and match reason {
     :too_wide(spread, limit) => spread.units == would_span and limit == tolerance and spread > limit
     :overflow => would_span <= tolerance.units
-    :index_differs(_) => false
   }
 }
 

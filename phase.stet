@@ -2,10 +2,11 @@
 
 import json { Json }
 import ./entry {
-  Entry, Measurement, Rejection, combine, is_combined, is_merged, is_reason, merge, must_reject,
-  refuse_too_wide,
+  Entry, Measurement, Misfit, combine, is_combined, is_merged, is_reason, merge, must_reject,
+  joint_range,
 }
 import ./names { BlankName }
+import ./rejection { Rejection, misfit_in, rejection_for }
 import ./sources { RunDiffers, Sources, adds_up, is_within, join_runs, only_in, order_is_ignored }
 import ./units { Index, Width }
 
@@ -92,7 +93,10 @@ internal fn Phase.add(edit self, compound: Str, measured: Index, run: Str? = non
   }
 
   before = @entries.get(compound)
-  merged = merge(before, measured, @tolerance) catch reason { return :rejected(reason) }
+  merged = merge(before, measured, @tolerance) catch misfit {
+    return :rejected(rejection_for(misfit))
+  }
+
   if run is some(name) {
     edit parts = @sources.get_or_insert(compound, Sources { unlabelled: before, runs: Map() })
     parts.runs[name] = measured
@@ -120,7 +124,9 @@ pub spec fn is_outcome(
       and is_merged(before, measured, after)
     :already_recorded(after) => recorded == measured and before == after
     :rejected(:index_differs(index)) => recorded == index and index != measured
-    :rejected(reason) => recorded is none and is_reason(before, measured, tolerance, reason)
+    :rejected(reason) => recorded is none
+      and misfit_in(reason) is some(misfit)
+      and is_reason(before, measured, tolerance, misfit)
   }
 }
 
@@ -186,11 +192,11 @@ fn Phase.remove(edit self, compound: Str, run: Str?) {
 
 // Moves a compound's measurements to another name, and returns the entry that's then there. It's
 // none if there's no such compound.
-internal fn Phase.rename(edit self, from: Str, to: Str) -> Entry? fails RunDiffers | Rejection {
+internal fn Phase.rename(edit self, from: Str, to: Str) -> Entry? fails RunDiffers | Misfit {
   claim if fails or from == to or not (old @entries).has(from) { identical(self, old self) }
   claim if from == to or not (old @entries).has(from) { succeeds and result == @entries.get(from) }
   claim if fails RunDiffers(e) { is_difference(old self, from, to, e) }
-  claim if fails Rejection(reason) { is_misfit(old self, from, to, reason) }
+  claim if fails Misfit(reason) { is_misfit(old self, from, to, reason) }
   claim if succeeds and from != to and (old @entries).has(from) {
     result is some(joined) and @entries.get(to) == joined and has_renamed(old self, from, to, self)
   }
@@ -201,7 +207,7 @@ internal fn Phase.rename(edit self, from: Str, to: Str) -> Entry? fails RunDiffe
   runs = join_runs(@runs_of(from), @runs_of(to))
 
   // The whole entries are compared first, so that a rejection gives their whole spread.
-  if @entries.get(to) is some(other) { refuse_too_wide(entry, other, @tolerance) }
+  if @entries.get(to) is some(other) { _ = joint_range(entry, other, @tolerance) }
   parts = Sources { unlabelled: combine(@unlabelled(from), @unlabelled(to), @tolerance), runs }
 
   // The parts fit the tolerance, so all that can still fail is two entries' count or total.
@@ -348,7 +354,8 @@ pub spec fn is_refusal(
     return recorded != measured and reason == :index_differs(recorded)
   }
 
-  is_reason(was.entries.get(compound), measured, was.tolerance, reason)
+  misfit_in(reason) is some(misfit)
+    and is_reason(was.entries.get(compound), measured, was.tolerance, misfit)
 }
 
 // Whether `now` is `was` with this measurement merged in and kept under its run, or with the
@@ -443,7 +450,7 @@ pub spec fn is_difference(was: Phase, from: Str, to: Str, reason: RunDiffers) ->
 
 // Whether the two entries are too far apart, and `reason` has their true spread, or else their
 // counts or totals add up to more than 64 bits.
-pub spec fn is_misfit(was: Phase, from: Str, to: Str, reason: Rejection) -> Bool {
+pub spec fn is_misfit(was: Phase, from: Str, to: Str, reason: Misfit) -> Bool {
   a = was.entries.get(from) else return false
   b = was.entries.get(to) else return false
   would_span = max(a.highest, b.highest).units - min(a.lowest, b.lowest).units
@@ -452,7 +459,6 @@ pub spec fn is_misfit(was: Phase, from: Str, to: Str, reason: Rejection) -> Bool
       spread.units == would_span and limit == was.tolerance and spread > limit
     :overflow => would_span <= was.tolerance.units
       and max(joined_count(was, from, to), joined_total(was, from, to)) > Int.max_value()
-    :index_differs(_) => false
   }
 }
 

@@ -16,6 +16,7 @@ import ./lock
 import ./names
 import ./phase
 import ./phase_files
+import ./rejection
 import ./sources
 import ./units
 
@@ -45,7 +46,7 @@ pub type BadLadder = ladder.BadLadder
 pub type OutsideLadder = ladder.OutsideLadder
 
 pub type Entry = entry.Entry
-pub type Rejection = entry.Rejection
+pub type Rejection = rejection.Rejection
 pub type Phase = phase.Phase
 pub type Outcome = phase.Outcome
 pub type Candidate = phase.Candidate
@@ -522,7 +523,9 @@ pub fn Library.rename(self, phase_name: Str, old_name: Str, new_name: Str) -> En
   }
 
   claim if fails Rejection(reason) {
-    last Library.phase returned was and phase.is_misfit(was, old_name, key, reason)
+    last Library.phase returned was
+      and rejection.misfit_in(reason) is some(misfit)
+      and phase.is_misfit(was, old_name, key, misfit)
   }
 
   // Any other failure is for a blank name, or is passed on from the lock, the read or the save.
@@ -540,7 +543,10 @@ pub fn Library.rename(self, phase_name: Str, old_name: Str, new_name: Str) -> En
       or phase_files.sync failed _
 
     var current = @phase(phase_name)
-    renamed = current.rename(old_name, clean_name)
+    renamed = current.rename(old_name, clean_name) catch entry.Misfit(misfit) {
+      fail rejection.rejection_for(misfit)
+    }
+
     if renamed is not none and clean_name != old_name {
       phase_files.save(@folder, current)
     } else {

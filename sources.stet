@@ -1,7 +1,7 @@
 // Which runs an entry's measurements came from, so that any of them can be taken out again.
 
 import json { Json }
-import ./entry { Entry, Rejection, merge }
+import ./entry { Entry, Misfit, merge }
 import ./units { Index, Width }
 
 // `runs` has each run's one measurement, by the run's name. `unlabelled` stands for all those that
@@ -68,17 +68,16 @@ pub spec fn only_in(moved: [MapEntry<Text, Index>], kept: Map<Text, Index>) -> [
 
 // Returns the entry that these measurements make, or none if there aren't any. It can't fail if
 // they're all from one entry that kept to the tolerance.
-pub fn Sources.entry(self, tolerance: Width) -> Entry? fails Rejection {
+pub fn Sources.entry(self, tolerance: Width) -> Entry? fails Misfit {
   claim if succeeds { adds_up(result, @unlabelled, @runs.values()) }
   claim if succeeds and result is some(whole) {
     whole == @unlabelled or whole.spread() <= tolerance
   }
 
-  claim if fails Rejection(reason) {
+  claim if fails Misfit(reason) {
     match reason {
       :too_wide(_, _) => not any low: Int { is_within(self, low, low + tolerance.units) }
       :overflow => max(@count(), @total()) > Int.max_value()
-      :index_differs(_) => false
     }
   }
 
