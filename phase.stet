@@ -1,5 +1,7 @@
 // The entries of one stationary phase.
 
+part phase/adding, phase/searching
+
 import json { Json }
 import ./entry {
   Entry, Measurement, Misfit, combine, is_combined, is_merged, is_reason, merge, must_reject,
@@ -30,21 +32,6 @@ pub Phase is Json {
   omits_defaults = true
 }
 
-// What became of one measurement in a batch. It's `already_recorded` if its run has the compound at
-// the same index, and then the entry is unchanged.
-pub type Outcome = merged(Entry) | rejected(Rejection) | already_recorded(Entry)
-
-// An entry that a search found. `distance` is how far its index is from the measured one.
-pub data Candidate {
-  compound: Text,
-  distance: Width,
-  index: Index,
-  spread: Width,
-  lowest: Index,
-  highest: Index,
-  count: Int,
-}
-
 // A run, and how many measurements it has on the phase.
 pub data RunCount { name: Text, count: Int }
 
@@ -65,69 +52,14 @@ internal fn Phase.recorded(self, compound: Str, run: Str?) -> Index? {
   (try @sources.get(compound)).runs.get(try run)
 }
 
+// The index that each run has for a compound.
+fn Phase.indices_by_run(self, compound: Str) -> Map<Text, Index> {
+  @sources.get(compound)?.runs else Map()
+}
+
 // The entry that a compound's unlabelled measurements would make by themselves.
 internal fn Phase.unlabelled(self, compound: Str) -> Entry? {
   if @sources.get(compound) is some(parts) { parts.unlabelled } else { @entries.get(compound) }
-}
-
-// Merges a measurement into the compound's entry, unless its run already has the compound or the
-// entry can't take it.
-internal fn Phase.add(edit self, compound: Str, measured: Index, run: Str? = none) -> Outcome {
-  spec was = old self
-  claim is_outcome(
-    was.entries.get(compound),
-    was.recorded(compound, run),
-    measured,
-    was.tolerance,
-    result,
-  )
-  claim if result is :merged(after) {
-    @entries.get(compound) == after and has_merged(was, compound, measured, run, self)
-  } else {
-    identical(self, was)
-  }
-
-  if @recorded(compound, run) is some(recorded) {
-    if recorded != measured { return :rejected(:index_differs(recorded)) }
-    return :already_recorded(@entries[compound])
-  }
-
-  before = @entries.get(compound)
-  merged = merge(before, measured, @tolerance) catch misfit {
-    return :rejected(rejection_for(misfit))
-  }
-
-  if run is some(name) {
-    edit parts = @sources.get_or_insert(compound, Sources { unlabelled: before, runs: Map() })
-    parts.runs[name] = measured
-  } else if edit @sources.get(compound) is some(parts) {
-    // This can't fail, since the whole entry had room for it.
-    parts.unlabelled = merge(parts.unlabelled, measured, @tolerance) catch _ { never }
-  }
-
-  @entries[compound] = merged
-  :merged(merged)
-}
-
-// Whether `outcome` is what has to become of a measurement that meets the entry `before`, when its
-// run has `recorded` for the compound.
-pub spec fn is_outcome(
-  before: Entry?,
-  recorded: Index?,
-  measured: Index,
-  tolerance: Width,
-  outcome: Outcome,
-) -> Bool {
-  match outcome {
-    :merged(after) => recorded is none
-      and not must_reject(before, measured, tolerance)
-      and is_merged(before, measured, after)
-    :already_recorded(after) => recorded == measured and before == after
-    :rejected(:index_differs(index)) => recorded == index and index != measured
-    :rejected(reason) => recorded is none
-      and misfit_in(reason) is some(misfit)
-      and is_reason(before, measured, tolerance, misfit)
-  }
 }
 
 // Takes out a compound's measurement in a run, and returns it, or none if there isn't one.
@@ -147,7 +79,7 @@ internal fn Phase.withdraw_run(edit self, run: Str) -> List<Measurement>? {
   claim is_whole_run(old self, run, result else [])
   claim if result is some(taken) { taken.size > 0 and has_withdrawn_run(old self, run, self) }
 
-  taken = @listing(run)
+  taken = @recorded_in(run)
   if taken.is_empty() { return none }
   for at, measurement in taken {
     // Nothing else has been touched, and what the run still has is in the rest of the list.
@@ -204,7 +136,7 @@ internal fn Phase.rename(edit self, from: Str, to: Str) -> Entry? fails RunDiffe
   entry = try @entries.get(from)
   if from == to { return entry }
 
-  runs = join_runs(@runs_of(from), @runs_of(to))
+  runs = join_runs(@indices_by_run(from), @indices_by_run(to))
 
   // The whole entries are compared first, so that a rejection gives their whole spread.
   if @entries.get(to) is some(other) { _ = joint_range(entry, other, @tolerance) }
@@ -228,51 +160,7 @@ internal fn Phase.rename(edit self, from: Str, to: Str) -> Entry? fails RunDiffe
   joined
 }
 
-fn Phase.runs_of(self, compound: Str) -> Map<Text, Index> {
-  @sources.get(compound)?.runs else Map()
-}
-
-// Returns the entries whose index is at most `window` from `measured`, closest first. Those at the
-// same distance are in order of name.
-pub fn Phase.search(self, measured: Index, window: Width) -> List<Candidate> {
-  claim is_search_result(self, measured, window, result)
-
-  var found = List<Candidate>()
-  for compound, entry in @entries {
-    invariant every candidate in found {
-      not _rest.has(candidate.compound) and is_match(self, measured, window, candidate)
-    }
-
-    invariant every name, each in @entries {
-      if not _rest.has(name) and is_in_window(each, measured, window) {
-        times_listed(found, name) == 1
-      }
-    }
-
-    candidate = Candidate.of(compound, entry, measured)
-    if candidate.distance <= window { found.push(candidate) }
-  }
-
-  found.sort_by(candidate => (candidate.distance, candidate.compound[..]))
-  found
-}
-
-fn Candidate.of(compound: Str, entry: Entry, measured: Index) -> Candidate {
-  claim result.compound == compound and describes(result, entry, measured)
-
-  index = entry.index()
-  Candidate {
-    compound,
-    distance: max(index, measured) - min(index, measured),
-    index,
-    spread: entry.spread(),
-    lowest: entry.lowest,
-    highest: entry.highest,
-    count: entry.count,
-  }
-}
-
-// Returns the runs that have a measurement, in order of name.
+// Returns the name of each run that has a measurement, with how many it has, in order of name.
 pub fn Phase.runs(self) -> List<RunCount> {
   var counts = Map<Text, Int>()
   for _, parts in @sources {
@@ -287,10 +175,11 @@ pub fn Phase.measurements_in(self, run: Str) -> List<Measurement> fails BlankNam
   claim fails == names.cleans_to_nothing(run)
   claim if succeeds { is_whole_run(self, names.as_cleaned(run), result) }
 
-  @listing(names.clean(run))
+  @recorded_in(names.clean(run))
 }
 
-fn Phase.listing(self, run: Str) -> List<Measurement> {
+// What `measurements_in` returns, for a run whose name is already clean.
+fn Phase.recorded_in(self, run: Str) -> List<Measurement> {
   claim is_whole_run(self, run, result)
 
   var found = List<Measurement>()
@@ -333,41 +222,6 @@ pub spec fn is_whole_run(phase: Phase, run: Str, found: [Measurement]) -> Bool {
     })
     and every later in 0..found.size {
       every earlier in 0..later { found[earlier].compound <= found[later].compound }
-    }
-}
-
-// Whether the run has the compound at another index, or else lacks it and the entry can't take it.
-pub spec fn must_refuse(was: Phase, compound: Str, measured: Index, run: Str?) -> Bool {
-  if was.recorded(compound, run) is some(recorded) { return recorded != measured }
-  must_reject(was.entries.get(compound), measured, was.tolerance)
-}
-
-// Whether the measurement has to be refused, and `reason` says why, with the true numbers.
-pub spec fn is_refusal(
-  was: Phase,
-  compound: Str,
-  measured: Index,
-  run: Str?,
-  reason: Rejection,
-) -> Bool {
-  if was.recorded(compound, run) is some(recorded) {
-    return recorded != measured and reason == :index_differs(recorded)
-  }
-
-  misfit_in(reason) is some(misfit)
-    and is_reason(was.entries.get(compound), measured, was.tolerance, misfit)
-}
-
-// Whether `now` is `was` with this measurement merged in and kept under its run, or with the
-// unlabelled ones, and with nothing else changed.
-pub spec fn has_merged(was: Phase, compound: Str, measured: Index, run: Str?, now: Phase) -> Bool {
-  now.entries.get(compound) is some(entry)
-    and is_merged(was.entries.get(compound), measured, entry)
-    and keeps_the_rest(was, compound, run, now)
-    and if run is none {
-      now.unlabelled(compound) is some(part) and is_merged(was.unlabelled(compound), measured, part)
-    } else {
-      now.recorded(compound, run) == measured
     }
 }
 
@@ -466,57 +320,13 @@ pub spec fn is_misfit(was: Phase, from: Str, to: Str, reason: Misfit) -> Bool {
 pub spec fn joined_count(was: Phase, from: Str, to: Str) -> Int {
   (was.entries.get(to)?.count else 0)
     + (was.unlabelled(from)?.count else 0)
-    + only_in(was.runs_of(from).entry_list(), was.runs_of(to)).size
+    + only_in(was.indices_by_run(from).entry_list(), was.indices_by_run(to)).size
 }
 
 pub spec fn joined_total(was: Phase, from: Str, to: Str) -> Int {
   (was.entries.get(to)?.total.units else 0)
     + (was.unlabelled(from)?.total.units else 0)
-    + only_in(was.runs_of(from).entry_list(), was.runs_of(to)).sum(one => one.units)
-}
-
-// Whether `found` has each entry in the window once, and nothing else, closest first.
-pub spec fn is_search_result(
-  phase: Phase,
-  measured: Index,
-  window: Width,
-  found: [Candidate],
-) -> Bool {
-  (every candidate in found { is_match(phase, measured, window, candidate) })
-    and (every compound, entry in phase.entries {
-      if is_in_window(entry, measured, window) { times_listed(found, compound) == 1 }
-    })
-    and every later in 0..found.size {
-      every earlier in 0..later { is_in_order(found[earlier], found[later]) }
-    }
-}
-
-spec fn is_in_order(earlier: Candidate, later: Candidate) -> Bool {
-  earlier.distance < later.distance
-    or (earlier.distance == later.distance and earlier.compound <= later.compound)
-}
-
-spec fn is_match(phase: Phase, measured: Index, window: Width, candidate: Candidate) -> Bool {
-  phase.entries.get(candidate.compound) is some(entry)
-    and is_in_window(entry, measured, window)
-    and describes(candidate, entry, measured)
-}
-
-spec fn times_listed(found: [Candidate], compound: Str) -> Int {
-  found.count(candidate => candidate.compound == compound)
-}
-
-spec fn is_in_window(entry: Entry, measured: Index, window: Width) -> Bool {
-  measured.units - window.units <= entry.index().units <= measured.units + window.units
-}
-
-spec fn describes(candidate: Candidate, entry: Entry, measured: Index) -> Bool {
-  candidate.index == entry.index()
-    and candidate.distance.units == (entry.index().units - measured.units).abs()
-    and candidate.spread.units == entry.highest.units - entry.lowest.units
-    and candidate.lowest == entry.lowest
-    and candidate.highest == entry.highest
-    and candidate.count == entry.count
+    + only_in(was.indices_by_run(from).entry_list(), was.indices_by_run(to)).sum(one => one.units)
 }
 
 // An entry only depends on the measurements that it has now, and not on their order or history.
