@@ -1,15 +1,15 @@
-// Converts retention times into indices, by a run of n-alkanes.
+// Converts retention times into indices, by a ladder of n-alkanes.
 
 import ./units { Index, IndexUnits, Time }
 
 pub type Carbons = u16 where 1 <= it
 pub data Alkane { carbons: Carbons, time: Time }
 
-// The alkanes of one run, lightest first. It skips none, unless its maker allowed gaps.
+// The alkanes are lightest first, and none is skipped unless the ladder's maker allowed gaps.
 pub type Ladder { pub readonly alkanes: List<Alkane> }
-  claim is_valid_run(@alkanes)
+  claim is_ladder(@alkanes)
 
-// Why a run can't be a ladder. `missing_alkane` has the carbons of the lightest one that it lacks.
+// Why some alkanes can't be a ladder. `missing_alkane` has the carbons of the lightest they lack.
 pub type BadLadder =
   | too_few_alkanes
   | negative_time(Alkane)
@@ -39,17 +39,20 @@ pub OutsideLadder is Shown {
   }
 }
 
-// Makes a ladder from a run's alkanes, which may be listed in any order. It needs every alkane
-// from its lightest to its heaviest, unless `allow_gaps` is set, as for a run of the even ones.
+// Makes a ladder from a list of alkanes in any order. It needs every alkane from its lightest to
+// its heaviest, unless `allow_gaps` is set, as for a ladder of the even ones.
+//
+// The list has nothing to do with a measurement's run. It's called `run` because a caller may pass
+// it by that label.
 pub fn Ladder.new(run: [Alkane], allow_gaps: Bool = false) -> Ladder fails BadLadder {
   spec sorted = run.sorted_by(alkane => alkane.carbons)
   claim if succeeds { is_permutation(result.alkanes, run) }
   claim if succeeds { allow_gaps or has_no_gaps(result.alkanes) }
-  claim if is_valid_run(sorted) and (allow_gaps or has_no_gaps(sorted)) { succeeds }
+  claim if is_ladder(sorted) and (allow_gaps or has_no_gaps(sorted)) { succeeds }
 
-  // A gap is the reason exactly when it's the run's only fault.
+  // A gap is the reason exactly when it's the list's only fault.
   claim (fails :missing_alkane(_))
-    == (is_valid_run(sorted) and not allow_gaps and not has_no_gaps(sorted))
+    == (is_ladder(sorted) and not allow_gaps and not has_no_gaps(sorted))
   claim if fails :missing_alkane(carbons) { is_lightest_missing(sorted, carbons) }
 
   alkanes = run.sorted_by(alkane => alkane.carbons)
@@ -70,7 +73,7 @@ pub fn Ladder.new(run: [Alkane], allow_gaps: Bool = false) -> Ladder fails BadLa
 }
 
 fn lightest_missing(alkanes: [Alkane]) -> Carbons? {
-  proved require is_valid_run(alkanes)
+  proved require is_ladder(alkanes)
   claim (result is none) == has_no_gaps(alkanes)
   claim if result is some(carbons) { is_lightest_missing(alkanes, carbons) }
 
@@ -131,7 +134,7 @@ fn interpolate(before: Alkane, after: Alkane, time: Time) -> Index {
 }
 
 // There are at least two alkanes, and each is heavier and later than all those before it.
-spec fn is_valid_run(alkanes: [Alkane]) -> Bool {
+spec fn is_ladder(alkanes: [Alkane]) -> Bool {
   alkanes.size >= 2 and alkanes[0].time >= 0 and every later in 0..alkanes.size {
     every earlier in 0..later {
       alkanes[earlier].carbons < alkanes[later].carbons

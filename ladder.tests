@@ -1,5 +1,5 @@
-fn ladder_of(run: [(Carbons, Time)], allow_gaps: Bool = false) -> Ladder {
-  Ladder.new(run.map(((carbons, time)) => Alkane { carbons, time }), allow_gaps)
+fn ladder_of(alkanes: [(Carbons, Time)], allow_gaps: Bool = false) -> Ladder {
+  Ladder.new(alkanes.map(((carbons, time)) => Alkane { carbons, time }), allow_gaps)
 }
 
 fn index_at(time: Time) -> Index {
@@ -67,7 +67,7 @@ test "the widest ladder doesn't overflow" {
   expect ladder.index_of(latest) == 6_553_500
 }
 
-test "a run that can't be a ladder is refused" {
+test "a list that can't be a ladder is refused" {
   expect ladder_of([]) fails :too_few_alkanes
   expect ladder_of([(10, 6)]) fails :too_few_alkanes
   expect ladder_of([(10, -1), (11, 9)]) fails :negative_time(Alkane { carbons: 10, .. })
@@ -79,12 +79,12 @@ test "a run that can't be a ladder is refused" {
 }
 
 test "a later peak never gets a lower index" (gaps: List<u16>, a: u16, b: u16) {
-  var run: List<(Carbons, Time)> = [(1, 0)], end: Time = 0
+  var alkanes: List<(Carbons, Time)> = [(1, 0)], end: Time = 0
   for gap in gaps.first_items(50) + [65_535] {
     end += Time.units(Int(gap) + 1)
-    run.push((Carbons(run.size + 1), end))
+    alkanes.push((Carbons(alkanes.size + 1), end))
   }
 
-  ladder = ladder_of(run)
+  ladder = ladder_of(alkanes)
   expect ladder.index_of(Time.units(min(a, b))) <= ladder.index_of(Time.units(max(a, b)))
 }

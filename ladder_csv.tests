@@ -280,3 +280,9 @@ test "a line or a row that has only spaces is skipped, as an empty one is" {
   contents = " \ncarbons, time\n10, 6\n{each(" ", " ,\t")}\n11, 9\n "
   expect each(Source.all).load(contents).index_of(6.87) == 1029
 }
+
+test "a time may have any ASCII white space around it, and a carbon number only spaces and tabs" {
+  expect time_of(each("\"6.5\n\"", "\"\r\n6.5\"", "6.5\u{c}")) == 6.5
+  expect parse("carbons,time\n\" 10\t\",6\n11,9\n").alkanes[0].carbons == 10
+  expect parse("carbons,time\n\"10\n\",6\n11,9\n") fails csv.RecordError { column: "carbons", .. }
+}

@@ -148,7 +148,7 @@ fn file_of(phase: Str) -> Text {
   "{file_prefix}{hint}-{hash.first_bytes(hash_size)}{file_suffix}"
 }
 
-// The folder may hold other files too, such as ladder runs and backups.
+// The folder may hold other files too, such as ladders and backups.
 fn is_phase_file(file: Str) -> Bool {
   stem = file.strip_prefix(file_prefix)?.strip_suffix(file_suffix) else return false
   (_, ending) = stem.cut_last('-')

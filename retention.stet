@@ -87,8 +87,8 @@ pub ToleranceDiffers is Shown {
 // A library keeps nothing in memory. Each call reads the folder, and so sees others' work.
 pub unique type Library { folder: grants.Writable, max_wait: Duration }
 
-// Reads a ladder run from CSV with the columns "carbons" and "time". Other columns are ignored.
-// As with `Ladder.new`, a run that skips an alkane is refused unless `allow_gaps` is set.
+// Reads a ladder from CSV with the columns "carbons" and "time". Other columns are ignored.
+// As with `Ladder.new`, one that skips an alkane is refused unless `allow_gaps` is set.
 pub fn parse_ladder(text: Str, allow_gaps: Bool = false) -> Ladder
     fails csv.ParseError | csv.RecordError | BadLadder {
   claim if succeeds { allow_gaps or ladder.has_no_gaps(result.alkanes) }
@@ -573,7 +573,7 @@ pub fn Library.search(self, phase_name: Str, measured: Index, window: Width) -> 
   @phase(phase_name).search(measured, window)
 }
 
-// Reads a ladder run from a CSV file in the folder, such as "runs/ladder.csv". See `parse_ladder`.
+// Reads a ladder from a CSV file in the folder, such as "exports/ladder.csv". See `parse_ladder`.
 pub fn Library.load_ladder(self, file: Str, allow_gaps: Bool = false) -> Ladder
     fails BadLadder | csv.ParseError | csv.RecordError | io.Error uses files.read {
   claim never uses files except [grants.Readable.read]

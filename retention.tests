@@ -29,7 +29,7 @@ test "adding a phase again keeps its entries, whichever way its tolerance differ
   expect Fs.files == before
 }
 
-test "a peak goes from a ladder run to a search" {
+test "a peak goes from a ladder to a search" {
   library = new_library()
   Fs.write_file("runs/ladder.csv", "carbons,time\n10,6\n11,9\n")
   ladder = library.load_ladder("runs/ladder.csv")

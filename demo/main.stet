@@ -5,7 +5,7 @@ import grants
 import io
 import retention { Library, Rejection, Time }
 
-const ladder_run = """
+const ladder_csv = """
   carbons,time
   9,4.10
   10,6.00
@@ -28,7 +28,7 @@ fn main() {
   io.make_folders("demo-library")
   library = Library.open(grants.writable("demo-library").with_max_file_size(64 << 20))
   library.add_phase("DB-5", tolerance: 10)
-  ladder = retention.parse_ladder(ladder_run)
+  ladder = retention.parse_ladder(ladder_csv)
 
   for (compound, time) in peaks {
     index = ladder.index_of(time) catch reason {

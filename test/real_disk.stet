@@ -198,15 +198,15 @@ fn largest_rename_works(folder: Path) {
   check(library.search("DB-5", 1030, 5).map(one => one.compound) == ["limonene"], "one is left")
 }
 
-// The run has every alkane that a ladder can have, heaviest first, except the last but one.
+// The ladder has every alkane that a ladder can have, heaviest first, except the last but one.
 fn longest_ladder_works(folder: Path) {
   library = new_library(folder)
-  var run = "carbons,time\n65535,65535\n"
-  for carbons in reverse 1..65_534 { run.add("{carbons} , \"{carbons}\" \n") }
-  io.save("{folder}/gap.csv", run)
-  io.save("{folder}/whole.csv", "{run}65534,65534\n")
+  var rows = "carbons,time\n65535,65535\n"
+  for carbons in reverse 1..65_534 { rows.add("{carbons} , \"{carbons}\" \n") }
+  io.save("{folder}/gap.csv", rows)
+  io.save("{folder}/whole.csv", "{rows}65534,65534\n")
 
-  check(library.load_ladder("whole.csv").index_of(65_534.5) == 6_553_450, "a whole run is read")
+  check(library.load_ladder("whole.csv").index_of(65_534.5) == 6_553_450, "a whole ladder is read")
   check(library.load_ladder("gap.csv", allow_gaps: true).alkanes.size == 65_534, "a gap may pass")
   _ = library.load_ladder("gap.csv") catch BadLadder.missing_alkane(65_534) { return }
   check(false, "a gap at the very end is refused")
@@ -221,7 +221,7 @@ fn main() {
     running_writer_stays_next("{top}/next")
     runs_count_once("{top}/runs")
     large_library_works("{top}/large")
-    large_run_works("{top}/large-run")
+    large_run_works("{top}/large-rows")
     most_measured_entry_works("{top}/most-measured")
     largest_rename_works("{top}/rename")
     longest_ladder_works("{top}/ladder")

@@ -81,3 +81,8 @@ test "a ladder isn't read from outside the folder" {
     ..,
   }
 }
+
+test "a caller may pass a ladder's list by its label" {
+  alkanes = [Alkane { carbons: 10, time: 6 }, Alkane { carbons: 11, time: 9 }]
+  expect Ladder.new(run: alkanes).alkanes == alkanes
+}
