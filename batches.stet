@@ -1,8 +1,8 @@
 // Adds a batch of measurements to a phase that's in memory.
 
-import ./entry { Entry, Measurement }
+import ./entry { Entry }
 import ./names { BlankName }
-import ./phase { Outcome, Phase, is_outcome }
+import ./phase { Measurement, Outcome, Phase, is_outcome }
 import ./units { Index }
 
 // Adds measurements to the phase in order, and returns what became of each. `run` is already clean.

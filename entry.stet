@@ -3,8 +3,6 @@
 import json { Json }
 import ./units { Index, IndexUnits, Width }
 
-pub data Measurement { compound: Text, index: Index }
-
 // The exact total is kept in place of the mean, so that rounding errors don't build up and the
 // order of the measurements doesn't matter.
 pub type Entry {

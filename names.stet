@@ -13,7 +13,7 @@
 //   or an invisible character (`check_new_phase`).
 
 import unicode
-import ./entry { Measurement }
+import ./phase { Measurement }
 
 // A name has nothing but spaces in it, or for a compound or a run, spaces and invisible characters.
 pub data BlankName {}

@@ -5,8 +5,7 @@ part phase/adding, phase/listing, phase/renaming, phase/searching, phase/withdra
 
 import json { Json }
 import ./entry {
-  Entry, Measurement, Misfit, combine, is_combined, is_merged, is_reason, joint_range, merge,
-  must_reject,
+  Entry, Misfit, combine, is_combined, is_merged, is_reason, joint_range, merge, must_reject,
 }
 import ./names { BlankName }
 import ./rejection { Rejection, misfit_in, rejection_for }
@@ -32,6 +31,8 @@ pub Phase is Json {
   is_saved = true
   omits_defaults = true
 }
+
+pub data Measurement { compound: Text, index: Index }
 
 internal fn Phase.new(name: Str, tolerance: Width) -> Phase {
   claim result.name == name and result.tolerance == tolerance and result.entries.size == 0

@@ -50,7 +50,7 @@ pub type Rejection = rejection.Rejection
 pub type Phase = phase.Phase
 pub type Outcome = phase.Outcome
 pub type Candidate = phase.Candidate
-pub type Measurement = entry.Measurement
+pub type Measurement = phase.Measurement
 pub type RunCount = phase.RunCount
 pub type Labelled = phase.Labelled
 pub type Breakdown = phase.Breakdown
