@@ -17,29 +17,36 @@
 14. Whatever an earlier version saved can be listed, found, withdrawn and renamed under the name that it was saved with, even if that's uncleaned or has a control character. An earlier version may refuse a phase that has runs, but never saves over it without them.
 
 ## Other rules that a user would notice
-- A ladder needs at least two alkanes, of 1 to 65,535 carbons, in any order. It's refused if one is repeated, has a negative time, or doesn't elute after the lighter ones. Any of those is the reason given, even if an alkane is missing too.
-- A ladder's CSV needs just one column headed `carbons` and one headed `time`, in lower case. A second is refused as a repeated column, whatever spaces or quotes are around either. Its other columns are ignored, whatever their headings.
-- A ladder's blank lines and rows of empty cells are skipped, with or without spaces. A quote that isn't around a whole cell, or doubled inside one, is refused.
-- A peak at exactly the time of the ladder's first or last alkane is inside the ladder.
+### Ladders
+- A ladder needs at least two alkanes, of 1 to 65,535 carbons, in any order. It's refused if one is repeated, has a negative time, or doesn't elute after the lighter ones. Only if a gap is its one fault is the reason `missing_alkane`, with the lightest that's missing.
+- Its CSV needs just one column headed `carbons` and one headed `time`, in lower case. A second is refused as a repeated column, whatever spaces or quotes are around either. Other columns are ignored, whatever their headings.
+- Blank lines and rows of empty cells are skipped, with or without spaces. A quote that isn't around a whole cell, or doubled inside one, is refused.
+- A peak at exactly the time of the first or last alkane is inside the ladder.
 - Indices, means and a CSV's times are rounded to their last place, with a tie going to the even digit. A time is rounded from all the digits that its cell has.
+
+### Adding, searching and listing
+- A phase has to be added before it's used, or a call fails with `UnknownPhase`, so that a typo isn't taken for "no candidates". Adding it again with another tolerance fails with `ToleranceDiffers`.
 - A spread equal to the tolerance is accepted. Measurements are judged in the order that they come, so an entry's first is always accepted.
-- A run's name is cleaned as a compound's is, and keeps its case. A blank one fails the call, even for an empty batch. Each phase has its own runs.
-- If a run already has a compound at the same index, adding it succeeds and changes nothing. At another index it's rejected with the recorded one, whatever the spread would be. A batch's earlier accepted rows count as recorded, and a rejected measurement is never recorded.
-- Measurements with no run, which include all that earlier versions saved, are unlabelled. Only their count, range and mean are known, so an entry's can only be withdrawn together.
-- A phase's runs, a run's measurements and an entry's measurements are listed in the byte order of names. A run with no measurements isn't listed.
-- Names are cleaned to list or withdraw a run, or to withdraw a compound from one. To list an entry, rename it or withdraw its unlabelled measurements, its name has to be exactly as a search gives it.
-- A withdrawal returns what it took out, and fails with `NothingMatches` if there's nothing. An entry with no measurement left is gone, but its phase stays. Rejected measurements stay out, and they and withdrawn ones are judged afresh if they're added again.
-- A rename's new name is cleaned as when adding. If it's then the old name, the entry is returned and nothing is saved. The old name isn't remembered, so a later measurement under it starts a new entry, even in a run that's sent again.
-- A rename that joins two entries is refused if their spread together would exceed the tolerance, or a run has both names at different indices. A run that has both at the same index counts once.
-- A rename that's refused gives the first of these reasons that applies: a run with both names at different indices (the first such run in byte order), the spread of the two entries together, or a count or total over 64 bits.
-- Compound names keep their case, since n-butylaniline isn't N-butylaniline. So "Limonene" and "limonene" are two entries, and the tolerance doesn't apply between them.
-- A phase has to be added before it's used. Adding to an unknown phase or searching one fails with `UnknownPhase`, so that a typo isn't taken for "no candidates".
-- Phase names ignore case, and keep the spelling that was added first, including its inner white space. All names lose their outer spaces, are put in Unicode's NFC form, and can't be blank. A blank name fails a whole batch, and none of it is saved.
-- A control character in a run's name fails the call, even for an empty batch. It's reported ahead of a blank name or an invisible character, and a compound's ahead of its run's. It's refused even if that name is already saved, so such a run can't be sent again, and such a compound can't be renamed to its own name.
-- Candidates at the same distance are in the byte order of their names.
-- A phase file that's damaged, or has a field that this version doesn't know, is never overwritten. Calls on that phase, and `phase_names`, fail with `DamagedFile`. Other files in the folder are ignored.
-- A phase's file has no checksum, so it can be mended by hand. A wrong total that's still within the entry's range is believed, unless the entry is in some run. Then it has to agree with its `sources` in the file.
-- If a phase's file was rewritten more tightly than the library lays it out, a withdrawal saves it with no spaces or spare zeros, so that it doesn't grow. The next measurement that's added, or the next rename, lays it out as usual.
-- A change that would take a file over the size cap fails with an `io.Error` of `:too_large`, and one that can't get the lock within `max_wait` with `:busy`. Neither changes anything, and nor does any other failure but an `io.Error` of `:other`.
+- Each phase has its own runs. A run's second index for a compound is rejected with the recorded one, whatever the spread would be. A batch's earlier accepted rows count as recorded, and a rejected measurement is never recorded.
+- Runs, measurements and candidates at the same distance are listed in the byte order of names. A run with no measurements isn't listed. `measurements_in` is empty for an unknown run, and `measurements_of` is none for an unknown compound.
+
+### Withdrawing and renaming
+- A withdrawal that finds nothing fails with `NothingMatches`, and so does a rename whose old name has no entry.
+- An entry with no measurement left is gone, but its phase stays. A rejected or withdrawn measurement is judged afresh if it's added again.
+- If a rename's new name is the old one once it's cleaned, the entry is returned and nothing is saved. Unlabelled measurements stay unlabelled, and a run that has both names at the same index counts once.
+- A rename that's refused gives the first of these reasons that applies: `RunDiffers` (for the first such run in byte order), the spread of the two entries together, or a count or total over 64 bits.
+
+### Names
+- A phase keeps the spelling that was added first, including its inner white space, but is trimmed and put in NFC form.
+- A name that's blank once it's cleaned or trimmed fails with `BlankName`. A blank name or a control character fails a whole batch, even an empty one, and none of it is saved.
+- A control character is reported ahead of a blank name or an invisible character, and a compound's ahead of its run's. The message has the code of the name's first one, as it does for an invisible character.
+- A control character is refused even in a compound's or a run's name that's already saved, so such a run can't be sent again, and such a compound can't be renamed to its own name. A phase that's already saved with a control or an invisible character can still be added again, and added to.
+
+### Files and waiting
+- Opening a missing folder fails with an `io.Error` of `:missing`, and a change that would take a file over the size cap with `:too_large`.
+- A phase's file that's damaged, or has a field that this version doesn't know, is never overwritten. Calls on that phase, and `phase_names`, fail with `DamagedFile`. Files that aren't named like a phase's are ignored.
+- A wrong total that's still within its entry's range is believed, unless the entry is in some run. Then it has to agree with its `sources` in the file.
+- If a phase's file was rewritten more tightly than the library lays it out, a withdrawal saves it with no spaces or spare zeros. The next measurement that's added, or the next rename, lays it out as usual.
+- The version before runs can still use a phase that has none.
 - When a change ends, the writer that's next in line goes ahead of that writer's following change. The others who are waiting are in no set order. If the one that's next shows no sign of running for half a second, they may go ahead of it until it does.
 - The time that a writer spends suspended doesn't count toward its `max_wait`.
